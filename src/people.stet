@@ -1,0 +1,109 @@
+// What one person does with half an hour. Nothing here knows about the other people or what has
+// been said, so only the cat can bend a plan.
+import ./errands { Errand, first_errand, need_of, second_try }
+import ./house { Place, Spot, Thing, Time, Who, half_hour }
+
+pub type Person {
+  pub readonly who: Who,
+  pub readonly plan: Errand,
+  pub readonly has_begun: Bool = false,
+  pub readonly place: Place,
+  pub readonly is_seated: Bool = false,
+  pub readonly has_answered: Bool = false,
+}
+  claim if @has_begun { @place == @plan.place }
+
+pub type Deed =
+  | begins
+  | carries_on
+  | finds_cat(Thing)  // They came for the thing, and spent the half hour looking at the cat.
+  | is_held           // They meant to get up, but the cat is on their knees.
+
+// What somebody did about an errand in one half hour, and how that left them.
+pub data Act { errand: Errand, deed: Deed, person: Person }
+
+pub fn Deed.is_obstacle(self) -> Bool { self is :finds_cat(_) | :is_held }
+
+pub spec fn Act.uses(self, thing: Thing) -> Bool {
+  @deed is :begins | :carries_on and need_of(@errand) is some(need) and need.thing == thing
+}
+
+pub fn Person.at_breakfast(who: Who) -> Person {
+  Person { who, plan: first_errand(who), place: :room(:kitchen) }
+}
+
+// The thing that they're in the middle of using, which the cat can't get at.
+pub fn Person.thing_in_hand(self) -> Thing? {
+  if @has_begun { need_of(@plan)?.thing } else { none }
+}
+
+fn Person.take_up(self, errand: Errand) -> Person {
+  plan = if @has_answered { errand } else { second_try(errand) else errand }
+  Person { ..self, plan, has_begun: false }
+}
+
+pub fn Person.act(self, now: Time, cat: Spot) -> Act {
+  claim result.errand == @plan and result.person.who == @who
+
+  // Nobody uses a thing while the cat is on it.
+  claim if cat is :on(thing) { not result.uses(thing) }
+
+  // Nobody moves a sleeping cat.
+  claim if cat == :knees(@who) { result.person.place == @place }
+
+  // An obstacle is real, and is discovered in person.
+  claim if result.deed is :finds_cat(thing) {
+    cat == :on(thing)
+      and need_of(@plan)?.thing == thing
+      and result.person.place == :room(thing.room)
+  }
+
+  claim if result.deed == :is_held { cat == :knees(@who) }
+
+  // Without one, they do what they meant to, until it's time for what they meant to do next.
+  claim if not result.deed.is_obstacle() {
+    result.person.place == @plan.place
+      and if now + half_hour < @plan.until {
+        result.person.plan == @plan
+      } else {
+        result.person.plan == @plan.next
+          or (not result.person.has_answered and second_try(@plan.next) == result.person.plan)
+      }
+  }
+
+  errand = @plan
+  need = need_of(errand)
+  is_time_up = now + half_hour >= errand.until
+
+  if cat == :knees(@who) and not @has_begun {
+    // They wait while there's still time for the errand, and then give it up.
+    person = if is_time_up { @take_up(need?.fallback else errand.next) } else { self }
+    return Act { errand, deed: :is_held, person }
+  }
+
+  if need is some(wanted) and cat == :on(wanted.thing) {
+    place: Place = :room(wanted.thing.room)
+    person = Person { ..@take_up(wanted.fallback), place, is_seated: false }
+    return Act { errand, deed: :finds_cat(wanted.thing), person }
+  }
+
+  busy = Person {
+    ..self,
+    has_begun: true,
+    place: errand.place,
+    is_seated: errand.is_seated,
+    has_answered: @has_answered or errand.gives_answer(),
+  }
+
+  Act {
+    errand,
+    deed: if @has_begun { :carries_on } else { :begins },
+    person: if is_time_up { busy.take_up(errand.next) } else { busy },
+  }
+}
+
+// Nobody is psychic: unless they run into the cat, they act as if it were in its basket.
+pub proof fn an_undiscovered_cat_changes_nothing(person: Person, now: Time, cat: Spot) {
+  claim person.act(now, cat).deed.is_obstacle() or person.act(now, cat) == person.act(now, :basket)
+  claim not person.act(now, :basket).deed.is_obstacle()
+}
