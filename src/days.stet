@@ -1,0 +1,113 @@
+// A day is nothing but the cat's naps. Everything else is worked out from them, so two days can't
+// differ in any other way.
+import ./house { Spot, Thing, Time, Who, breakfast_time, hour, sunlit_room, supper_time }
+import ./scenes { Household, Scene }
+
+pub const naps_in_a_day = (supper_time - breakfast_time) / hour
+
+pub type NapCount = Int where 0 <= it <= naps_in_a_day
+
+pub type Day { pub readonly naps: List<Spot> = [] }
+  claim @naps.size <= naps_in_a_day
+
+pub fn Day.new() -> Day { Day {} }
+
+pub fn time_of_nap(number: NapCount) -> Time { breakfast_time + number * hour }
+
+pub fn Day.time(self) -> Time { time_of_nap(@naps.size) }
+
+pub fn Day.is_over(self) -> Bool { @naps.size == naps_in_a_day }
+
+// The cat has spent the night in its basket.
+pub fn Day.cat(self) -> Spot { @naps.last() else :basket }
+
+spec fn before_scene(lived: [Scene], at: Int) -> Household {
+  if 0 < at <= lived.size { lived[at - 1].after } else { Household.at_breakfast() }
+}
+
+// Two scenes for each nap.
+pub fn Day.scenes(self) -> List<Scene> uses nothing {
+  claim result.size == 2 * @naps.size
+  claim every at, scene in result { scene == Scene.new(before_scene(result, at), @naps[at / 2]) }
+
+  var lived = List<Scene>()
+  for half in 0..2 * @naps.size {
+    invariant lived.size == half
+    invariant every at, scene in lived {
+      scene == Scene.new(before_scene(lived, at), @naps[at / 2])
+    }
+
+    before = lived.last()?.after else Household.at_breakfast()
+    lived.push(Scene.new(before, @naps[half / 2]))
+  }
+
+  lived
+}
+
+pub fn Day.household(self) -> Household { @scenes().last()?.after else Household.at_breakfast() }
+
+// Where the cat may sleep next: in the sunlit room, where it already is, or in the basket.
+pub fn Day.spots(self) -> List<Spot> {
+  claim result.has(:basket) and result.has(@cat())
+
+  household = @household()
+  sun = sunlit_room(@time())
+  var spots = List<Spot>()
+  for thing in Thing.all {
+    is_in_hand = Who.all.any(who => household.person(who).thing_in_hand() == thing)
+    if thing.room == sun and not is_in_hand { spots.push(:on(thing)) }
+  }
+
+  for who in household.who_is_in(sun) {
+    if household.person(who).is_seated { spots.push(:knees(who)) }
+  }
+
+  spots.push_unique(@cat())
+  spots.push_unique(:basket)
+  spots
+}
+
+// Sleeps for an hour. Returns false if the day is over, or the cat can't sleep there.
+pub fn Day.sleep(edit self, spot: Spot) -> Bool {
+  claim result == (not (old self).is_over() and (old self).spots().has(spot))
+  claim @naps == if result { old @naps + [spot] } else { old @naps }
+
+  if @is_over() or not @spots().has(spot) { return false }
+  @naps.push(spot)
+  true
+}
+
+// The comparison day: the same naps up to number `first`, and the basket from then on.
+pub fn Day.in_basket_from(self, first: NapCount) -> Day {
+  require first <= @naps.size
+  claim result.naps.size == @naps.size
+  claim every at, nap in result.naps {
+    nap == if at < first { @naps[at] } else { :basket }
+  }
+
+  Day { naps: List.filled_by(@naps.size, at => if at < first { @naps[at] } else { :basket }) }
+}
+
+// Two days are the same in every respect for as long as the cat has slept in the same places.
+pub proof fn days_differ_only_through_the_cat(a: Day, b: Day, half: Size) {
+  require half / 2 < a.naps.size and half / 2 < b.naps.size
+  require every at in 0..=half / 2 { a.naps[at] == b.naps[at] }
+  claim if a.scenes() returns lived_a {
+    if b.scenes() returns lived_b { lived_a[half] == lived_b[half] }
+  }
+
+  if half > 0 { days_differ_only_through_the_cat(a, b, half - 1) }
+}
+
+pub fn Day.hours_of_sun(self) -> Int {
+  @scenes().count(scene => scene.time % hour == 0 and is_in_the_sun(scene))
+}
+
+pub fn is_in_the_sun(scene: Scene) -> Bool {
+  sun = sunlit_room(scene.time)
+  match scene.cat {
+    :basket => false
+    :on(thing) => thing.room == sun
+    :knees(who) => scene.after.person(who).place == :room(sun)
+  }
+}
