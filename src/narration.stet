@@ -1,0 +1,65 @@
+// Tells what happened while the cat slept. It hears everything, and cares about none of it.
+import ./cat_words { refusal_line, settling_line, spot_label }
+import ./days { Day, is_in_the_sun }
+import ./errand_words { errand_words }
+import ./page { Page, clock_text }
+import ./people { Act }
+import ./scenes { Scene }
+import ./talks { Talk }
+
+const margin = "       "
+
+// Tells the day's latest hour.
+pub fn tell_hour(edit page: Page, day: Day) {
+  require not day.naps.is_empty()
+
+  lived = day.scenes()
+  first = lived.size - 2
+  page.paragraph(nap_line(lived[first], lived.get(first - 1)))
+  for count in first + 1..=lived.size { tell_scene(edit page, lived[..count]) }
+}
+
+fn nap_line(scene: Scene, previous: read Scene?) -> Text {
+  if previous?.cat != scene.cat { return settling_line(scene.cat) }
+  if scene.cat == :basket {
+    return "You remain in the basket. Events are left to themselves."
+  }
+
+  if is_in_the_sun(scene) {
+    return "You turn round once, and go on with {spot_label(scene.cat)}."
+  }
+
+  "The sun has moved on. You keep {spot_label(scene.cat)}, on principle."
+}
+
+// Tells the last of these scenes. Those before it say what is already old news.
+fn tell_scene(edit page: Page, lived: [Scene]) {
+  scene = lived[lived.size - 1]
+  previous = lived.get(lived.size - 2)
+  said = scene.after.said.filter(talk => not scene.talks.has(talk))
+  var lines = scene.acts
+    .sorted_by(act => not act.deed.is_obstacle())
+    .filter_map(act => act_line(act, previous?.acts[Int(act.person.who)], said))
+
+  if lines.is_empty() { lines.push("Everyone goes on as they were. So do you.") }
+  page.gap()
+  for at, line in lines {
+    page.hang(if at == 0 { "{clock_text(scene.time).pad_start(5)}  " } else { margin }, line)
+  }
+}
+
+fn act_line(act: Act, previous: Act?, said: [Talk]) -> Text? {
+  name = act.person.who.label
+  words = errand_words(act.errand, said)
+  match act.deed {
+    :begins => words.line
+    :carries_on => none
+    :finds_cat(thing) =>
+      "{name} means to {words.aim}, and comes for {thing.label}. {refusal_line(thing)}"
+    :is_held if previous?.deed != :is_held =>
+      "{name} means to {words.aim}, but that would involve standing up. It's out of the question."
+    :is_held if previous?.errand != act.errand =>
+      "{name} can't {words.aim} either. You are still there."
+    :is_held => none
+  }
+}

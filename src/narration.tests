@@ -1,0 +1,31 @@
+import ./example_days { begun_with }
+import ./house { Spot }
+
+fn told(naps: List<Spot>) -> Text {
+  var page = Page.new()
+  tell_hour(edit page, begun_with(naps))
+  page.prose()
+}
+
+test "an obstacle is told first, and its fallback half an hour later" {
+  prose = told([:on(:coat)])
+  expect prose.starts_with("You pull the coat off its chair")
+  expect prose.contains("8:00 Martin means to leave for the office, and comes for the coat.")
+  expect prose.cut_text("8:30").1?.contains("Martin goes down to the shed") == true
+}
+
+test "an errand is told only as it begins" { expect told([:basket]).count("Martin") == 1 }
+
+test "staying put is told differently in and out of the sun" {
+  expect told([:on(:coat), :on(:coat)]).starts_with("The sun has moved on. You keep the coat")
+  expect told([:basket, :on(:newspaper), :on(:newspaper)]).starts_with("You turn round once")
+}
+
+test "somebody under the cat gives up one errand after another" {
+  var naps: List<Spot> = [:basket, :basket, :knees(:albert)]
+  expect told(naps).contains("10:30 Albert means to wash flowerpots, but that would involve")
+  naps.push(:knees(:albert))
+  expect not told(naps).contains("flowerpots")
+  naps.extend([:knees(:albert), :knees(:albert)])
+  expect told(naps).contains("1:00 Albert can't make a sandwich either.")
+}
