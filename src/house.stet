@@ -18,6 +18,10 @@ pub table Room | label: Str {
   shed         | "the shed"
 }
 
+pub fn Room.within(self) -> Text {
+  if self == :landing { "on {@label}" } else { "in {@label}" }
+}
+
 // Town isn't a room, so two people who are both out don't meet.
 pub type Place = room(Room) | town
 

@@ -1,0 +1,109 @@
+// The conversation with the player: a line comes in, and a page goes out.
+import ./cat_words { spot_label }
+import ./commands { Command }
+import ./days { Day }
+import ./house { Spot, sunlit_room }
+import ./narration
+import ./page { Page, capitalized, clock_text }
+
+pub type Game { pub readonly day: Day, pub readonly is_finished: Bool = false }
+
+pub fn Game.new() -> Game { Game { day: Day.new() } }
+
+pub fn Game.opening(self) -> Page {
+  var page = Page.new()
+  page.paragraph("THE CAT IS ON IT")
+  page.paragraph(
+    "You are the cat. Nobody in this house would ever move you while you're asleep, and you are always asleep."
+  )
+  page.paragraph(
+    "There are four of them. Ruth opens the tins, and has had a letter that she keeps rereading. Martin leaves for the office every morning, and comes back smelling of ducks. Nell, their daughter, has been measuring her cello. Albert, Ruth's father, has been quietly packing."
+  )
+  page.paragraph(
+    "They have arranged the day so as to be alone together as little as possible. This is no concern of yours. You are following the sun."
+  )
+  page.paragraph("(Type a number or a name to sleep there for an hour, or \"help\".)")
+  @tell_prompt(edit page)
+  page
+}
+
+pub fn Game.respond(edit self, line: Str) -> Page {
+  @obey(commands.parse(line, @day.spots(), @day.cat()))
+}
+
+fn Game.obey(edit self, command: Command) -> Page {
+  // The cat's only power is choosing where to sleep.
+  claim match command {
+    :sleep(spot) => @day == old @day or @day.naps == old @day.naps + [spot]
+    :again => @day.naps.is_empty()
+    else => @day == old @day
+  }
+
+  var page = Page.new()
+  match command {
+    :sleep(spot) => if @day.sleep(spot) {
+      narration.tell_hour(edit page, @day)
+      @tell_prompt(edit page)
+    } else {
+      page.paragraph(why_not(@day, spot))
+    }
+    :look => @tell_prompt(edit page)
+    :again => {
+      @day = Day.new()
+      page.paragraph("It's morning. For a cat, it is always the same one.")
+      @tell_prompt(edit page)
+    }
+    :help => tell_help(edit page)
+    :quit => {
+      @is_finished = true
+      page.paragraph("You leave, without saying why.")
+    }
+    :unclear =>
+      page.paragraph("You ignore that, as you would anything. (Try \"look\" or \"help\".)")
+  }
+
+  page
+}
+
+fn Game.tell_prompt(self, edit page: Page) {
+  if @day.is_over() {
+    page.paragraph("The day is over. You may go round \"again\", or \"quit\".")
+    return
+  }
+
+  time = @day.time()
+  sun = sunlit_room(time)
+  page.paragraph("It's {clock_text(time)}. The sun is {sun.within()}. Where will you sleep?")
+  for at, spot in @day.spots() {
+    stay = if spot == @day.cat() { " (stay)" } else { "" }
+    page.hang("  {at + 1}  ", "{spot_label(spot)}{stay}")
+  }
+}
+
+fn why_not(day: Day, spot: Spot) -> Text {
+  if day.is_over() {
+    return "The sun has gone, and the day with it. (Try \"again\".)"
+  }
+
+  sun = sunlit_room(day.time())
+  match spot {
+    :on(thing) if thing.room == sun =>
+      "Somebody has got {thing.label} already. One doesn't scuffle."
+    :on(thing) => "{capitalized(thing.label)} would be {thing.room.within()}, and the sun isn't."
+    :knees(who) => "{who.label} isn't sitting {sun.within()}, and so has no knees to speak of."
+    :basket => panic("the basket is always on offer")
+  }
+}
+
+fn tell_help(edit page: Page) {
+  page.paragraph(
+    "Each hour, choose somewhere to sleep in the sunlit room. Whoever needs what you're lying on will do something else instead, and whoever you're lying on will stay put. Two people who are left alone in a room may finally talk."
+  )
+  page.gap()
+  page.hang("  2, or coat  ", "sleep there for an hour")
+  page.hang("  stay        ", "sleep on where you are, sun or no sun")
+  page.hang("  basket      ", "sleep in nobody's way")
+  page.hang("  look        ", "see the choices again")
+  page.hang("  again       ", "start the day over")
+  page.hang("  quit        ", "leave")
+}

@@ -1,0 +1,30 @@
+// What the game says to the last of these lines.
+fn reply(lines: List<Text>) -> Text {
+  var game = Game.new(), prose = ""
+  for line in lines { prose = game.respond(line).prose() }
+  prose
+}
+
+fn baskets(count: Int) -> List<Text> { List.filled(count, "basket") }
+
+test "a nap is told, and the next hour's spots are offered" {
+  prose = reply(["1"])
+  expect prose.starts_with("You pull the coat")
+  expect prose.contains("It's 9:00. The sun is in the kitchen.")
+  expect prose.contains("4 the coat (stay)")
+}
+
+test "a spot that's out of reach is refused, with the reason" {
+  expect reply(["letter"]) == "The letter would be in the study, and the sun isn't."
+  expect reply(["ruth"]).starts_with("Ruth isn't sitting in the hall")
+  expect reply(baskets(2) + ["newspaper"]).starts_with("Somebody has got the newspaper")
+  expect reply(baskets(11)).starts_with("The sun has gone")
+}
+
+test "the day can be started over" {
+  expect reply(baskets(10) + ["again", "coat"]) == reply(["coat"])
+}
+
+test "any line gets an answer" (naps: u8, line: Text) {
+  expect reply(baskets(Int(naps) % 11) + [line]) != ""
+}
