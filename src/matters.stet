@@ -1,0 +1,35 @@
+// Three people are about to give something up for the others' sake, without telling them.
+import ./house { Who }
+import ./scenes { Scene }
+import ./talks { Talk }
+
+// Each is saved if its talk comes before its owner goes to town with their answer.
+pub table Matter | owner: Who | talk: Talk | label: Str {
+  post           | :ruth      | :offer     | "Ruth's letter"
+  cello          | :nell      | :park      | "Nell's cello"
+  room           | :albert    | :burden    | "Albert's suitcase"
+}
+
+pub type Outcome =
+  | given_up
+  | told_too_late  // It was given up, and they talked afterward.
+  | put_off        // There's been no answer and no talk.
+  | told           // They talked, but there's been no answer yet.
+  | saved
+
+pub fn Matter.outcome(self, lived: [Scene]) -> Outcome {
+  is_answered = lived.any(scene => scene.after.person(@owner).has_answered)
+  talk = lived.first_where(scene => scene.talks.has(@talk)) else {
+    return if is_answered { :given_up } else { :put_off }
+  }
+
+  if talk.after.person(@owner).has_answered {
+    :told_too_late
+  } else if is_answered {
+    :saved
+  } else {
+    :told
+  }
+}
+
+pub fn Outcome.is_lost(self) -> Bool { self is :given_up | :told_too_late }
