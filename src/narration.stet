@@ -1,8 +1,10 @@
 // Tells what happened while the cat slept. It hears everything, and cares about none of it.
 import ./cat_words { refusal_line, settling_line, spot_label }
 import ./days { Day, is_in_the_sun }
+import ./dialogue
 import ./errand_words { errand_words }
-import ./page { Page, clock_text }
+import ./house { Room }
+import ./page { Page, clock_text, listed }
 import ./people { Act }
 import ./scenes { Scene }
 import ./talks { Talk }
@@ -41,11 +43,46 @@ fn tell_scene(edit page: Page, lived: [Scene]) {
     .sorted_by(act => not act.deed.is_obstacle())
     .filter_map(act => act_line(act, previous?.acts[Int(act.person.who)], said))
 
-  if lines.is_empty() { lines.push("Everyone goes on as they were. So do you.") }
+  lines.extend(Room.all.filter_map(room => company_line(room, scene, previous)))
+  if lines.is_empty() {
+    lines.push(
+      if scene.talks.is_empty() {
+        "Everyone goes on as they were. So do you."
+      } else {
+        "Nobody leaves."
+      }
+    )
+  }
+
   page.gap()
   for at, line in lines {
     page.hang(if at == 0 { "{clock_text(scene.time).pad_start(5)}  " } else { margin }, line)
   }
+
+  for talk in scene.talks { tell_talk(edit page, talk, lived) }
+}
+
+fn tell_talk(edit page: Page, talk: Talk, lived: [Scene]) {
+  :room(room) =
+    lived[lived.size - 1].after.person(talk.first).place else panic("a talk is in a room")
+  page.gap()
+  page.hang(margin, "{talk.first.label} and {talk.second.label} are alone {room.within()}.")
+  for line in dialogue.talk_lines(talk, lived) { page.hang(margin, line) }
+}
+
+// Remarks on people who have just come together in this room, and don't have a talk.
+fn company_line(room: Room, scene: Scene, previous: read Scene?) -> Text? {
+  company = scene.after.who_is_in(room)
+  if previous is some(earlier) and earlier.after.who_is_in(room) == company { return none }
+  if scene.talks.any(talk => company.has(talk.first)) { return none }
+  if company is [a, b] { return dialogue.quiet_line(a, b, scene.after.said) }
+
+  talk = try Talk.all.first_where(talk => {
+    talk.is_ready(scene.after.said) and company.has(talk.first) and company.has(talk.second)
+  })
+
+  others: List<Text> = company.filter(who => not talk.involves(who)).map(who => who.label)
+  dialogue.crowded_line(talk, listed(others))
 }
 
 fn act_line(act: Act, previous: Act?, said: [Talk]) -> Text? {

@@ -29,3 +29,19 @@ test "somebody under the cat gives up one errand after another" {
   naps.extend([:knees(:albert), :knees(:albert)])
   expect told(naps).contains("1:00 Albert can't make a sandwich either.")
 }
+
+test "a talk is told where it happens, and only once" {
+  expect told([:on(:coat)]).contains("Martin and Albert are alone in the shed. \"Which bench?\"")
+  expect not told([:on(:coat), :basket]).contains("bench")
+}
+
+test "a talk that isn't ready, or is overheard, leaves a hint" {
+  expect told([:basket, :basket, :knees(:albert)]).contains("until somebody younger makes him")
+  expect told([:on(:coat), :basket, :basket, :on(:letter), :on(:typewriter), :basket])
+    .contains("Ruth and Martin have something to say, but not in front of Albert.")
+}
+
+test "a talk that comes too late says so" {
+  naps = [Spot.on(:coat)] + List.filled(7, Spot.basket) + [Spot.on(:cardigan), :on(:coat)]
+  expect told(naps).contains("I've already posted it")
+}

@@ -8,13 +8,15 @@ pub type Page { pub readonly lines: List<Text> = [] }
 
 pub fn Page.new() -> Page { Page {} }
 
-// Adds the text beside a label, which stands in a margin of its own width.
-pub fn Page.hang(edit self, label: Str, text: Str) {
-  rows = wrapping.at_spaces(text, F64(width - label.size), word => F64(word.char_count()))
+fn Page.add(edit self, label: Str, indent: Size, text: Str) {
+  rows = wrapping.at_spaces(text, F64(width - indent), word => F64(word.char_count()))
   for at, row in rows {
-    @lines.push(if at == 0 { "{label}{row}" } else { " ".repeat(label.size) + row })
+    @lines.push(if at == 0 { "{label}{row}" } else { " ".repeat(indent) + row })
   }
 }
+
+// Adds the text after a label. Its later rows are set in a little, to show where each entry starts.
+pub fn Page.hang(edit self, label: Str, text: Str) { @add(label, label.size + 2, text) }
 
 // Leaves one blank line.
 pub fn Page.gap(edit self) {
@@ -23,7 +25,7 @@ pub fn Page.gap(edit self) {
 
 pub fn Page.paragraph(edit self, text: Str) {
   @gap()
-  @hang("", text)
+  @add("", 0, text)
 }
 
 // All that the page says, as if it had never been wrapped.
@@ -49,5 +51,5 @@ expect listed(["a"]) == "a" and listed(["a", "b", "c"]) == "a, b and c"
 test "long text wraps under itself, and not under its label" {
   var page = Page.new()
   page.hang("8:00  ", "purr ".repeat(15))
-  expect page.lines == ["8:00  " + "purr ".repeat(13) + "purr", "      purr"]
+  expect page.lines == ["8:00  " + "purr ".repeat(13) + "purr", "        purr"]
 }
