@@ -2,6 +2,7 @@
 import ./cat_words { spot_label }
 import ./commands { Command }
 import ./days { Day }
+import ./evening
 import ./house { Spot, sunlit_room }
 import ./narration
 import ./page { Page, capitalized, clock_text }
@@ -43,6 +44,7 @@ fn Game.obey(edit self, command: Command) -> Page {
   match command {
     :sleep(spot) => if @day.sleep(spot) {
       narration.tell_hour(edit page, @day)
+      if @day.is_over() { evening.tell_evening(edit page, @day) }
       @tell_prompt(edit page)
     } else {
       page.paragraph(why_not(@day, spot))

@@ -21,6 +21,11 @@ test "a spot that's out of reach is refused, with the reason" {
   expect reply(baskets(11)).starts_with("The sun has gone")
 }
 
+test "the tenth nap ends in supper" {
+  expect not reply(baskets(9)).contains("Six o'clock.")
+  expect reply(baskets(10)).contains("Six o'clock.")
+}
+
 test "the day can be started over" {
   expect reply(baskets(10) + ["again", "coat"]) == reply(["coat"])
 }

@@ -1,0 +1,25 @@
+import ./example_days { perfect_day, whole_day }
+
+fn evening(day: Day) -> Text {
+  var page = Page.new()
+  tell_evening(edit page, day)
+  page.prose()
+}
+
+test "on the basket day, everybody is fine" {
+  prose = evening(whole_day([]))
+  expect prose.contains("Somebody else will count the limpets.")
+  expect prose.contains("Everybody's day was fine. They had 1 of the 7 conversations")
+  expect prose.contains("You had 0 of the 10 hours of sun")
+}
+
+test "on a perfect day, the cat gets no credit" {
+  expect evening(perfect_day()).contains("has done nothing all day.\" They had 7 of the 7")
+}
+
+test "supper depends on the shopping bag and the recipe book" {
+  expect supper_of(whole_day([]).scenes()) == :fish_pie
+  expect supper_of(whole_day([:basket, :basket, :on(:recipe_book)]).scenes()) == :chowder
+  expect supper_of(whole_day([:on(:bag)]).scenes()) == :turnip_pie
+  expect supper_of(whole_day([:on(:bag), :basket, :on(:recipe_book)]).scenes()) == :onion_soup
+}
