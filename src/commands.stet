@@ -1,9 +1,12 @@
 // Understands a line that the player has typed.
 import ./cat_words { spot_label }
-import ./house { Spot, Thing, Who }
+import ./days { NapCount, naps_in_a_day, time_of_nap }
+import ./house { Spot, Thing, Who, hour }
+import ./page { o_clock }
 
 pub type Command =
   | sleep(Spot)  // It may be out of reach.
+  | what_if(first: NapCount)
   | look
   | again
   | help
@@ -15,6 +18,7 @@ const filler: List<Text> = ["sleep", "lie", "sit", "nap", "go", "to", "on", "in"
 // `menu` is the spots that were offered, in order, and `current` is where the cat is.
 pub fn parse(line: Str, menu: [Spot], current: Spot) -> Command {
   words = words_of(line)
+  if words is ["what", "if" | "would", ..] { return what_if(words) }
   match words.join(" ") {
     "" | "look" | "l" => :look
     "stay" | "stay put" | "wait" | "z" => :sleep(current)
@@ -23,6 +27,18 @@ pub fn parse(line: Str, menu: [Spot], current: Spot) -> Command {
     "quit" | "q" | "exit" => :quit
     else => :sleep(spot_named(words, menu) else return :unclear)
   }
+}
+
+// The question may name an hour, as in "what if from 2", "2pm" or "14:00".
+fn what_if(words: [Text]) -> Command {
+  word = words.first_where(word => word[0].is_digit()) else return :what_if(0)
+  named = word.trim_suffix("am").trim_suffix("pm").trim_suffix(":00").to_int()
+  for nap in 0..naps_in_a_day {
+    time = time_of_nap(nap)
+    if named == o_clock(time) or named == time / hour { return :what_if(nap) }
+  }
+
+  :unclear
 }
 
 // Splits at spaces and punctuation. A minus sign stays, so that -1 isn't taken for 1.

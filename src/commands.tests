@@ -21,4 +21,11 @@ test "of two pairs of knees, the player has to say whose" {
   expect parse("knees", [:knees(:ruth), :knees(:nell)], :basket) == :unclear
 }
 
+test "what if may name an hour of the day" {
+  expect typed(each("what if", "What would have happened had I slept in the basket?", "what if 8"))
+    == :what_if(0)
+  expect typed(each("what if 2", "what if from 2pm?", "what if 14:00")) == :what_if(6)
+  expect typed(each("what if 6", "what if 0", "what if 2:30")) == :unclear
+}
+
 expect typed("stay") == :sleep(:basket) and typed("") == :look and typed("QUIT") == :quit

@@ -1,6 +1,7 @@
 // The conversation with the player: a line comes in, and a page goes out.
 import ./cat_words { spot_label }
 import ./commands { Command }
+import ./comparison
 import ./days { Day }
 import ./evening
 import ./house { Spot, sunlit_room }
@@ -49,6 +50,11 @@ fn Game.obey(edit self, command: Command) -> Page {
     } else {
       page.paragraph(why_not(@day, spot))
     }
+    :what_if(first) => if @day.is_over() {
+      comparison.tell_what_if(edit page, @day, first)
+    } else {
+      page.paragraph("It's too early to wonder. Ask after supper.")
+    }
     :look => @tell_prompt(edit page)
     :again => {
       @day = Day.new()
@@ -69,7 +75,9 @@ fn Game.obey(edit self, command: Command) -> Page {
 
 fn Game.tell_prompt(self, edit page: Page) {
   if @day.is_over() {
-    page.paragraph("The day is over. You may go round \"again\", or \"quit\".")
+    page.paragraph(
+      "The day is over. Ask \"what if\" you had slept in the basket (or \"what if 2\", from two o'clock on), go round \"again\", or \"quit\"."
+    )
     return
   }
 
@@ -106,6 +114,8 @@ fn tell_help(edit page: Page) {
   page.hang("  stay        ", "sleep on where you are, sun or no sun")
   page.hang("  basket      ", "sleep in nobody's way")
   page.hang("  look        ", "see the choices again")
+  page.hang("  what if     ", "after supper, compare the day with one in the basket")
+  page.hang("  what if 2   ", "the same, going to the basket at two o'clock")
   page.hang("  again       ", "start the day over")
   page.hang("  quit        ", "leave")
 }

@@ -26,6 +26,13 @@ test "the tenth nap ends in supper" {
   expect reply(baskets(10)).contains("Six o'clock.")
 }
 
+test "what if can be asked only afterward, and as often as you like" {
+  expect reply(["coat", "what if"]) == "It's too early to wonder. Ask after supper."
+  day: List<Text> = ["coat"] + baskets(9)
+  expect reply(day + ["what if"]).starts_with("Suppose that you had slept in the basket all day.")
+  expect reply(day + ["what if 9", "what if"]) == reply(day + ["what if"])
+}
+
 test "the day can be started over" {
   expect reply(baskets(10) + ["again", "coat"]) == reply(["coat"])
 }

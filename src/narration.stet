@@ -4,12 +4,10 @@ import ./days { Day, is_in_the_sun }
 import ./dialogue
 import ./errand_words { errand_words }
 import ./house { Room }
-import ./page { Page, clock_text, listed }
+import ./page { Page, listed, margin }
 import ./people { Act }
 import ./scenes { Scene }
 import ./talks { Talk }
-
-const margin = "       "
 
 // Tells the day's latest hour.
 pub fn tell_hour(edit page: Page, day: Day) {
@@ -38,7 +36,7 @@ fn nap_line(scene: Scene, previous: read Scene?) -> Text {
 fn tell_scene(edit page: Page, lived: [Scene]) {
   scene = lived[lived.size - 1]
   previous = lived.get(lived.size - 2)
-  said = scene.after.said.filter(talk => not scene.talks.has(talk))
+  said = scene.said_before()
   var lines = scene.acts
     .sorted_by(act => not act.deed.is_obstacle())
     .filter_map(act => act_line(act, previous?.acts[Int(act.person.who)], said))
@@ -55,10 +53,7 @@ fn tell_scene(edit page: Page, lived: [Scene]) {
   }
 
   page.gap()
-  for at, line in lines {
-    page.hang(if at == 0 { "{clock_text(scene.time).pad_start(5)}  " } else { margin }, line)
-  }
-
+  page.timed(scene.time, lines)
   for talk in scene.talks { tell_talk(edit page, talk, lived) }
 }
 

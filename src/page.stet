@@ -3,6 +3,8 @@ import unicode/wrapping
 import ./house { Time, hour }
 
 pub const width = 78
+pub const margin = "       "  // As wide as a time and the space after it.
+const column_width = 24
 
 pub type Page { pub readonly lines: List<Text> = [] }
 
@@ -17,6 +19,17 @@ fn Page.add(edit self, label: Str, indent: Size, text: Str) {
 
 // Adds the text after a label. Its later rows are set in a little, to show where each entry starts.
 pub fn Page.hang(edit self, label: Str, text: Str) { @add(label, label.size + 2, text) }
+
+// Adds entries with the time in the margin of the first.
+pub fn Page.timed(edit self, time: Time, entries: [Text]) {
+  for at, entry in entries {
+    @hang(if at == 0 { "{clock_text(time).pad_start(5)}  " } else { margin }, entry)
+  }
+}
+
+pub fn Page.row(edit self, cells: [Text]) {
+  @lines.push(("  " + cells.map(cell => cell.pad_end(column_width)).join("")).trim_end())
+}
 
 // Leaves one blank line.
 pub fn Page.gap(edit self) {

@@ -83,3 +83,5 @@ pub fn Scene.new(before: Household, cat: Spot) -> Scene {
   after.said.extend(talks)
   Scene { time, cat, acts, talks, after }
 }
+
+pub fn Scene.said_before(self) -> List<Talk> { @after.said.filter(talk => not @talks.has(talk)) }

@@ -1,0 +1,107 @@
+// Tells what would have happened had the cat slept in the basket.
+import ./days { Day, NapCount, time_of_nap }
+import ./dialogue { topic }
+import ./errand_words { errand_words }
+import ./evening { supper_of }
+import ./matters { Matter, Outcome }
+import ./page { Page, clock_text }
+import ./scenes { Scene }
+import ./talks { Talk }
+
+// Compares the day with one that's spent in the basket from nap number `first` on.
+pub fn tell_what_if(edit page: Page, day: Day, first: NapCount) {
+  require day.is_over()
+
+  other = day.in_basket_from(first)
+  span = if first == 0 { "all day" } else { "from {clock_text(time_of_nap(first))} on" }
+  if other == day {
+    page.paragraph("You did sleep in the basket {span}. This is what happened.")
+    return
+  }
+
+  ours = day.scenes()
+  theirs = other.scenes()
+  page.paragraph("Suppose that you had slept in the basket {span}.")
+  tell_other_doings(edit page, ours, theirs)
+  tell_talks_only_in(edit page, ours, theirs, "These conversations would never have happened:")
+  tell_talks_only_in(edit page, theirs, ours, "These would have happened, but for you:")
+
+  page.gap()
+  page.row(["", "As it was", "In the basket"])
+  page.row(["Martin's job", secret(day), secret(other)])
+  for matter in Matter.all {
+    page.row([
+      matter.label,
+      verdict(matter, matter.outcome(ours)),
+      verdict(matter, matter.outcome(theirs)),
+    ])
+  }
+
+  page.row(["Conversations", "{day.household().said.size}", "{other.household().said.size}"])
+  page.row(["Supper", supper_of(ours).label, supper_of(theirs).label])
+  page.row(["Hours of sun", "{day.hours_of_sun()}", "{other.hours_of_sun()}"])
+  page.paragraph(
+    if other.hours_of_sun() < day.hours_of_sun() {
+      "You would have had less sun. It doesn't bear thinking about."
+    } else {
+      "You would have had just as much sun, so it comes to the same thing."
+    }
+  )
+}
+
+// The lines for the errands that begin in this scene.
+fn doings(scene: Scene) -> List<Text> {
+  said = scene.said_before()
+  scene.acts.filter(act => act.deed == :begins).map(act => errand_words(act.errand, said).line)
+}
+
+// Tells what's done in the other day, and at no time in ours.
+fn tell_other_doings(edit page: Page, ours: [Scene], theirs: [Scene]) {
+  familiar = ours.flat_map(doings)
+  var is_any_new = false
+  page.gap()
+  for scene in theirs {
+    lines = doings(scene).filter(line => not familiar.has(line))
+    page.timed(scene.time, lines)
+    is_any_new = is_any_new or not lines.is_empty()
+  }
+
+  if not is_any_new {
+    page.paragraph("Nobody would have done anything that they didn't do anyway.")
+  }
+}
+
+fn tell_talks_only_in(edit page: Page, lived: [Scene], other: [Scene], heading: Str) {
+  missed = Talk.all.filter(talk => has_talk(lived, talk) and not has_talk(other, talk))
+  if missed.is_empty() { return }
+  page.paragraph(heading)
+  for scene in lived {
+    page.timed(scene.time, scene.talks.filter(talk => missed.has(talk)).map(talk_title))
+  }
+}
+
+fn has_talk(lived: [Scene], talk: Talk) -> Bool { lived.any(scene => scene.talks.has(talk)) }
+
+fn talk_title(talk: Talk) -> Text {
+  "{talk.first.label} and {talk.second.label}, about {topic(talk)}"
+}
+
+fn secret(day: Day) -> Str {
+  if day.household().said.has(:job) { "owned up to" } else { "pretended" }
+}
+
+table verdict(matter: Matter, outcome: Outcome) -> Str {
+  :post  | :given_up       => "no"
+  :post  | :told_too_late  => "no, and regretted"
+  :post  | :put_off        => "unanswered"
+  :post  | :told           => "yes, tomorrow"
+  :post  | :saved          => "yes"
+  :cello | :given_up       => "sold"
+  :cello | :told_too_late  => "sold, and regretted"
+  :cello | :put_off        => "still for sale"
+  :cello | :told or :saved => "kept"
+  :room  | :given_up       => "leaving"
+  :room  | :told_too_late  => "leaving, under protest"
+  :room  | :put_off        => "still packed"
+  :room  | :told or :saved => "unpacked"
+}
