@@ -8,6 +8,7 @@ pub type Command =
   | sleep(Spot)  // It may be out of reach.
   | what_if(first: NapCount)
   | look
+  | listen
   | again
   | help
   | quit
@@ -21,6 +22,7 @@ pub fn parse(line: Str, menu: [Spot], current: Spot) -> Command {
   if words is ["what", "if" | "would", ..] { return what_if(words) }
   match words.join(" ") {
     "" | "look" | "l" => :look
+    "listen" | "plans" => :listen
     "stay" | "stay put" | "wait" | "z" => :sleep(current)
     "again" | "restart" => :again
     "help" | "h" => :help

@@ -4,9 +4,10 @@ import ./commands { Command }
 import ./comparison
 import ./days { Day }
 import ./evening
+import ./forecast
 import ./house { Spot, sunlit_room }
 import ./narration
-import ./page { Page, capitalized, clock_text }
+import ./page { Page, capitalized, clock_text, listed }
 
 pub type Game { pub readonly day: Day, pub readonly is_finished: Bool = false }
 
@@ -24,7 +25,9 @@ pub fn Game.opening(self) -> Page {
   page.paragraph(
     "They have arranged the day so as to be alone together as little as possible. This is no concern of yours. You are following the sun."
   )
-  page.paragraph("(Type a number or a name to sleep there for an hour, or \"help\".)")
+  page.paragraph(
+    "(Type a number or a name to sleep there for an hour, \"listen\" to hear their plans, or \"help\".)"
+  )
   @tell_prompt(edit page)
   page
 }
@@ -56,6 +59,12 @@ fn Game.obey(edit self, command: Command) -> Page {
       page.paragraph("It's too early to wonder. Ask after supper.")
     }
     :look => @tell_prompt(edit page)
+    :listen => if @day.is_over() {
+      page.paragraph("Cutlery.")
+    } else {
+      forecast.tell_plans(edit page, @day)
+      @tell_prompt(edit page)
+    }
     :again => {
       @day = Day.new()
       page.paragraph("It's morning. For a cat, it is always the same one.")
@@ -86,7 +95,17 @@ fn Game.tell_prompt(self, edit page: Page) {
   page.paragraph("It's {clock_text(time)}. The sun is {sun.within()}. Where will you sleep?")
   for at, spot in @day.spots() {
     stay = if spot == @day.cat() { " (stay)" } else { "" }
-    page.hang("  {at + 1}  ", "{spot_label(spot)}{stay}")
+    page.row(["{at + 1}  {spot_label(spot)}{stay}", demand_note(@day, spot)], column_width: 30)
+  }
+}
+
+fn demand_note(day: Day, spot: Spot) -> Text {
+  names: List<Text> = forecast.who_would_mind(day, spot).map(who => who.label)
+  if names.is_empty() { return "" }
+  if spot is :knees(_) {
+    "{listed(names)} will want to get up"
+  } else {
+    "wanted by {listed(names)}"
   }
 }
 
@@ -113,6 +132,7 @@ fn tell_help(edit page: Page) {
   page.hang("  2, or coat  ", "sleep there for an hour")
   page.hang("  stay        ", "sleep on where you are, sun or no sun")
   page.hang("  basket      ", "sleep in nobody's way")
+  page.hang("  listen      ", "hear everyone's plans and fallbacks; takes no time")
   page.hang("  look        ", "see the choices again")
   page.hang("  what if     ", "after supper, compare the day with one in the basket")
   page.hang("  what if 2   ", "the same, going to the basket at two o'clock")

@@ -33,6 +33,17 @@ test "what if can be asked only afterward, and as often as you like" {
   expect reply(day + ["what if 9", "what if"]) == reply(day + ["what if"])
 }
 
+test "the menu says who wants each spot" {
+  expect reply(["look"]).contains("1 the coat wanted by Martin 2 the boots wanted by Albert")
+  expect reply(baskets(2)).contains("Albert's knees Albert will want to get up")
+}
+
+test "listening takes no time" {
+  expect reply(["listen"]).contains("Martin means to:")
+  expect reply(["listen", "coat"]) == reply(["coat"])
+  expect reply(baskets(10) + ["listen"]) == "Cutlery."
+}
+
 test "the day can be started over" {
   expect reply(baskets(10) + ["again", "coat"]) == reply(["coat"])
 }

@@ -4,7 +4,6 @@ import ./house { Time, hour }
 
 pub const width = 78
 pub const margin = "       "  // As wide as a time and the space after it.
-const column_width = 24
 
 pub type Page { pub readonly lines: List<Text> = [] }
 
@@ -27,7 +26,7 @@ pub fn Page.timed(edit self, time: Time, entries: [Text]) {
   }
 }
 
-pub fn Page.row(edit self, cells: [Text]) {
+pub fn Page.row(edit self, cells: [Text], column_width: Size = 24) {
   @lines.push(("  " + cells.map(cell => cell.pad_end(column_width)).join("")).trim_end())
 }
 

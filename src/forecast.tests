@@ -1,0 +1,25 @@
+import ./example_days { begun_with }
+
+fn plans(naps: List<Spot>) -> Text {
+  var page = Page.new()
+  tell_plans(edit page, begun_with(naps))
+  page.prose()
+}
+
+test "the cat knows who wants what in the next hour" {
+  expect who_would_mind(Day.new(), :on(:bag)) == [:ruth]
+  expect who_would_mind(Day.new(), :basket) == []
+  expect who_would_mind(begun_with([:basket]), :on(:recipe_book)) == []
+  expect who_would_mind(begun_with([:basket, :basket]), :knees(:albert)) == [:albert]
+}
+
+test "plans come with their places and fallbacks" {
+  expect plans([]).contains(
+    "8:30 buy fish (in town), or without the shopping bag, search the larder (in the kitchen) 9:00 stay in town"
+  )
+}
+
+test "plans stop at supper" {
+  prose = plans(List.filled(9, Spot.basket))
+  expect prose.contains("5:30") and not prose.contains("6:00")
+}
