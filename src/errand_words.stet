@@ -59,9 +59,9 @@ fn usual_words(errand: Errand) -> Words {
       words("get onions for soup", "Ruth settles for soup, and goes down to the shed for onions.")
     :oven => words("clean the oven", "Ruth stays at home and cleans the oven, with some violence.")
     :darning => words("darn socks", "Ruth sits down on the top stair to darn a sock.")
-    :sofa => words(
-      "hunt for change",
-      "Ruth feels down the parlour sofa for the milkman's money, and finds your mouse.",
+    :tinned_milk => words(
+      "make do with tinned milk",
+      "Ruth goes down to the shed for a tin of milk. It is the wrong kind of tin.",
     )
     :address_again => words(
       "try the letter again",

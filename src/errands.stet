@@ -27,7 +27,7 @@ pub table Errand   | place: Place    | until: Time | next: Errand | is_seated: B
   onions           | :room(:shed)    | at(11, 30)  | :address
   oven             | :room(:kitchen) | at(14, 0)   | :ironing
   darning          | :room(:landing) | at(16, 0)   | :potatoes    | true
-  sofa             | :room(:parlour) | at(18, 0)   | :supper
+  tinned_milk      | :room(:shed)    | at(18, 0)   | :supper
   address_again    | :room(:study)   | at(17, 30)  | :last_post
   last_post        | :town           | at(18, 0)   | :supper
 
@@ -101,7 +101,7 @@ pub table need_of(errand: Errand) -> Need? {
   :pie              => needs(:recipe_book, :onions)
   :address          => needs(:letter, :oven)
   :folding          => needs(:laundry, :darning)
-  :milk             => needs(:bag, :sofa)
+  :milk             => needs(:bag, :tinned_milk)
   :address_again    => needs(:letter, :gravy)
   :last_post        => needs(:bag, :supper)
   :train            => needs(:coat, :mackintosh)

@@ -31,7 +31,7 @@ pub fn tell_evening(edit page: Page, day: Day) {
 
   lived = day.scenes()
   said = day.household().said
-  page.paragraph("Six o'clock. {supper_of(lived).line}")
+  page.paragraph("Six o'clock. You wake, of your own accord. {supper_of(lived).line}")
   page.paragraph(martin_line(said))
   for matter in Matter.all { page.paragraph(outcome_line(matter, matter.outcome(lived))) }
   page.paragraph(closing_line(lived, said))

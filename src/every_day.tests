@@ -1,0 +1,152 @@
+// Walks through every situation that a player can bring about, and checks the story in each.
+import ./comparison
+import ./days { Day, naps_in_a_day }
+import ./errand_words { errand_words }
+import ./errands { Errand, need_of }
+import ./evening { supper_of, tell_evening }
+import ./forecast
+import ./house { Thing, Who }
+import ./matters { Matter, Outcome }
+import ./narration
+import ./page { Page, width }
+import ./people { Act }
+import ./scenes { Scene }
+import ./talks { Talk }
+
+// Days with the same key go on in the same way, so it's enough to follow one of them.
+fn situation(day: Day) -> Text {
+  lived = day.scenes()
+  household = day.household()
+  people = Who.all.map(who => {
+    person = household.person(who)
+    (person.plan, person.has_begun, person.place, person.is_seated, person.has_answered)
+  })
+
+  said = Talk.all.filter(talk => household.said.has(talk))
+  outcomes = Matter.all.map(matter => matter.outcome(lived))
+  "{day.cat()} {people} {said} {outcomes} {supper_of(lived)}"
+}
+
+fn each_situation(visit: fn(Day)) {
+  var days: List<Day> = [Day.new()]
+  for _ in 0..naps_in_a_day {
+    var seen = Set<Text>(), later = List<Day>()
+    for day in days {
+      for spot in day.spots() {
+        var next = copy day
+        expect next.sleep(spot)
+        visit(next)
+        key = situation(next)
+        if not seen.has(key) {
+          seen.add(key)
+          later.push(next)
+        }
+      }
+    }
+
+    days = later
+  }
+}
+
+fn things_in_use(scene: Scene) -> List<Thing> {
+  scene.acts.filter(act => not act.deed.is_obstacle()).filter_map(act => need_of(act.errand)?.thing)
+}
+
+test "the house always makes physical sense" {
+  set_time_limit(120s)
+  each_situation(day => {
+    for scene in day.scenes().last_items(2) {
+      used = things_in_use(scene)
+      expect Set.of(used).size == used.size
+      expect not scene.acts.any(act => act.errand == :supper)
+      match scene.cat {
+        :on(thing) => {
+          expect not used.has(thing)
+
+          // The cat never snatches a thing from somebody who had begun with it.
+          expect not scene.acts.any(
+            act => act.deed.is_obstacle() and has_begun_before(day, scene, act)
+          )
+        }
+        :knees(who) => {
+          expect scene.after.person(who).is_seated and scene.after.person(who).place != :town
+        }
+        :basket => {}
+      }
+    }
+  })
+}
+
+fn has_begun_before(day: Day, scene: Scene, act: Act) -> Bool {
+  day.scenes().any(earlier => {
+    earlier.time < scene.time
+      and earlier.acts.any(done => done.errand == act.errand and done.deed == :begins)
+  })
+}
+
+test "every errand, outcome and obstacle that was written can be reached" {
+  set_time_limit(120s)
+  var errands = Set<Errand>(), found = Set<Thing>(), held = Set<Who>()
+  var outcomes = Set<(Matter, Outcome)>(), talk_counts = Set<Int>()
+  each_situation(day => {
+    lived = day.scenes()
+    for scene in lived.last_items(2) {
+      for act in scene.acts {
+        match act.deed {
+          :begins => errands.add(act.errand)
+          :finds_cat(thing) => found.add(thing)
+          :is_held => held.add(act.person.who)
+          :carries_on => {}
+        }
+      }
+    }
+
+    if day.is_over() {
+      for matter in Matter.all { outcomes.add((matter, matter.outcome(lived))) }
+      talk_counts.add(day.household().said.size)
+    }
+  })
+
+  expect Errand.all.filter(errand => not errands.has(errand)) == [:supper]
+  expect found.size == Thing.all.size and held.size == Who.all.size
+  expect Matter.all
+      .flat_map(matter => Outcome.all.map(outcome => (matter, outcome)))
+      .filter(pair => not outcomes.has(pair))
+    == []
+
+  // No day has none: keeping Nell from her talk with Ruth sends her to Albert.
+  expect talk_counts == Set.of([1, 2, 3, 4, 5, 6, 7])
+}
+
+test "every hour and every evening can be told, and fits the page" {
+  set_time_limit(120s)
+  each_situation(day => {
+    var page = Page.new()
+    narration.tell_hour(edit page, day)
+    if day.is_over() {
+      tell_evening(edit page, day)
+      comparison.tell_what_if(edit page, day, 0)
+    } else {
+      forecast.tell_plans(edit page, day)
+    }
+
+    expect page.lines.all(line => line.size <= width)
+  })
+}
+
+test "what's said in town agrees with how the day ends" {
+  set_time_limit(120s)
+  each_situation(day => {
+    lived = day.scenes()
+    for scene in lived.last_items(2) {
+      for matter in Matter.all {
+        act = scene.acts[Int(matter.owner)]
+        if act.deed == :begins and act.errand.gives_answer() {
+          is_retold =
+            errand_words(act.errand, scene.said_before()).line != errand_words(act.errand, []).line
+          expect is_retold == (matter.outcome(lived) == :saved)
+        }
+      }
+    }
+  })
+}
