@@ -60,7 +60,12 @@ pub fn Person.act(self, now: Time, cat: Spot) -> Act {
 
   claim if result.deed == :is_held { cat == :knees(@who) }
 
-  // Without one, they do what they meant to, until it's time for what they meant to do next.
+  // Whoever finds the cat on what they need turns to their fallback.
+  claim if result.deed is :finds_cat(_) and need_of(@plan) is some(need) {
+    result.person.plan == need.fallback
+  }
+
+  // Without an obstacle, they keep to their errand until it's time for the next one.
   claim if not result.deed.is_obstacle() {
     result.person.place == @plan.place
       and if now + half_hour < @plan.until {
