@@ -51,7 +51,7 @@ fn martin_line(said: [Talk]) -> Str {
 }
 
 table outcome_line(matter: Matter, outcome: Outcome) -> Str {
-  :post  | :given_up      => "Ruth's letter has gone into the drawer with the string. Somebody else will count the limpets."
+  :post  | :given_up      => "Ruth answered her letter before she had talked it over with Martin. Somebody else will count the limpets."
   :post  | :told_too_late => "Ruth said no to the marine station. Martin wants to know how hard it can be to get into a pillar box."
   :post  | :put_off       => "Ruth hasn't answered her letter, or mentioned it. There's a post tomorrow."
   :post  | :told          => "Ruth hasn't answered her letter, but Martin has put a stamp beside her plate."
@@ -70,11 +70,7 @@ table outcome_line(matter: Matter, outcome: Outcome) -> Str {
 
 fn closing_line(lived: [Scene], said: [Talk]) -> Str {
   if Matter.all.all(matter => matter.outcome(lived) is :saved | :told) {
-    if said.size == Talk.all.size {
-      "Everybody talks at once. Afterward Nell plays, with the door open, and Albert stays in the room. \"And that cat,\" says Ruth, \"has done nothing all day.\""
-    } else {
-      "It's a noisy meal, and nobody has given up anything. There's a silence or two left, for another day."
-    }
+    "Everybody talks at once. Afterward Nell plays, with the door open, and Albert stays in the room. \"And that cat,\" says Ruth, \"has done nothing all day.\""
   } else if said.size > 2 {
     "Some of them can look at each other now. It makes no difference to the plates."
   } else {
