@@ -13,3 +13,22 @@ expect_text 'Martin goes down to the shed'
 { printf '\377\376\n'; head -c 5000000 /dev/zero | tr '\0' 'z'; printf '\ncoat\n'; } | "$PROGRAM" > out
 test "$(grep -c 'You ignore that' out)" = 2
 expect_text "It's 9:00."
+
+# The best day there is, and then the day in the basket.
+printf '%s\n' coat newspaper recipe letter typewriter wireless jigsaw cardigan stay boots 'what if' |
+  "$PROGRAM" > out
+expect_text 'They had 7 of the 7 conversations'
+expect_text 'Suppose that you had slept in the basket all day.'
+
+# Each answer is printed while the input is still open, as it is at a keyboard.
+mkfifo keys
+"$PROGRAM" < keys > out &
+exec 3> keys
+echo coat >&3
+for _ in $(seq 100); do
+  grep -qF "It's 9:00." out && break
+  sleep 0.1
+done
+expect_text "It's 9:00."
+exec 3>&-
+wait $!
