@@ -16,3 +16,20 @@
 4. People talk only when they share a room, and nobody has the same conversation twice.
 5. The comparison day differs from yours only through where the cat slept.
 6. The cat's only power is choosing where to sleep. Looking, listening and asking change nothing.
+
+## Other rules that a player would notice
+
+- There is no chance in the game: every day starts the same way, and nothing is saved.
+- The cat settles before anyone acts, but can't take a thing that somebody is in the middle of using.
+- Knees are on offer only when their owner is sitting in the sunlit room.
+- Finding the cat on a thing costs half an hour in that room. The fallback then goes ahead, even if
+  the cat has left.
+- Someone under the cat waits until their errand's time is up, and then gives it up for its fallback,
+  or for their next errand if it has none.
+- A conversation needs its two people alone. Town isn't a room, and someone who only picks a thing up
+  on their way out doesn't count as being in the room.
+- Martin tells Ruth about his job only after talking to Albert, and she tells him about her letter
+  only in a later half hour. Albert talks to Ruth only after talking to Nell.
+- Ruth, Nell and Albert each give up something when they take their answer to town, unless the right
+  conversation came first. Whoever misses their first chance to go has one more, late in the day.
+- `what if` is answered only after supper.
