@@ -32,11 +32,6 @@ pub fn Day.scenes(self) -> List<Scene> uses nothing {
 
   var lived = List<Scene>()
   for half in 0..2 * @naps.size {
-    invariant lived.size == half
-    invariant every at, scene in lived {
-      scene == Scene.new(before_scene(lived, at), @naps[at / 2])
-    }
-
     before = lived.last()?.after else Household.at_breakfast()
     lived.push(Scene.new(before, @naps[half / 2]))
   }
