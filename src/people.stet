@@ -12,6 +12,7 @@ pub type Person {
   pub readonly has_answered: Bool = false,
 }
   claim if @has_begun { @place == @plan.place }
+  claim if @has_begun and @plan.gives_answer() { @has_answered }
 
 pub type Deed =
   | begins
@@ -22,13 +23,27 @@ pub type Deed =
 // What somebody did about an errand in one half hour, and how that left them.
 pub data Act { errand: Errand, deed: Deed, person: Person }
 
-pub fn Deed.is_obstacle(self) -> Bool { self is :finds_cat(_) | :is_held }
+pub fn Deed.is_obstacle(self) -> Bool {
+  claim result == (self is not :begins | :carries_on)
+
+  self is :finds_cat(_) | :is_held
+}
 
 pub spec fn Act.uses(self, thing: Thing) -> Bool {
   @deed is :begins | :carries_on and need_of(@errand) is some(need) and need.thing == thing
 }
 
+// Their plan is the errand after this one, or its second try if they still owe their answer.
+spec fn Person.has_moved_on_from(self, errand: Errand) -> Bool {
+  match second_try(errand.next) {
+    some(retry) if not @has_answered => @plan == retry
+    else => @plan == errand.next
+  }
+}
+
 pub fn Person.at_breakfast(who: Who) -> Person {
+  claim result.plan == first_errand(who) and not result.has_begun and not result.has_answered
+
   Person { who, plan: first_errand(who), place: :room(:kitchen) }
 }
 
@@ -58,23 +73,45 @@ pub fn Person.act(self, now: Time, cat: Spot) -> Act {
       and result.person.place == :room(thing.room)
   }
 
-  claim if result.deed == :is_held { cat == :knees(@who) }
+  // They're held just when they'd have to get up, and finish what they were doing until then.
+  claim (result.deed == :is_held) == (cat == :knees(@who) and not @has_begun)
 
   // Whoever finds the cat on what they need turns to their fallback.
   claim if result.deed is :finds_cat(_) and need_of(@plan) is some(need) {
     result.person.plan == need.fallback
   }
 
+  // Whoever is held waits until the errand's time is up. They then turn to its fallback, or move on
+  // if it has none.
+  claim if result.deed == :is_held {
+    if now + half_hour < @plan.until {
+      result.person == self
+    } else if need_of(@plan) is some(need) {
+      result.person.plan == need.fallback
+    } else {
+      result.person.has_moved_on_from(@plan)
+    }
+  }
+
   // Without an obstacle, they keep to their errand until it's time for the next one.
-  claim if not result.deed.is_obstacle() {
+  claim if result.deed is :begins | :carries_on {
     result.person.place == @plan.place
       and if now + half_hour < @plan.until {
         result.person.plan == @plan
       } else {
-        result.person.plan == @plan.next
-          or (not result.person.has_answered and second_try(@plan.next) == result.person.plan)
+        result.person.has_moved_on_from(@plan)
       }
   }
+
+  // An errand is begun, and so told, before it's carried on.
+  claim if result.deed is :begins | :carries_on { (result.deed == :carries_on) == @has_begun }
+  claim result.person.has_begun
+    == (result.deed is :begins | :carries_on and now + half_hour < @plan.until)
+
+  // An answer is given by getting to town with it, and in no other way. It's never taken back.
+  claim result.person.has_answered
+    == (@has_answered or (result.deed == :begins and @plan.gives_answer()))
+  claim if result.person.has_answered != @has_answered { result.person.place == :town }
 
   errand = @plan
   need = need_of(errand)

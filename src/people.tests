@@ -48,3 +48,16 @@ test "Ruth has a second try at the letter only if she missed the first" {
   spots[7] = :on(:letter)
   expect acts(:ruth, spots)[18..].map(act => act.errand) == [:address_again, :last_post]
 }
+
+test "someone who's held past an errand with no fallback moves on, to a second try if one is due" {
+  var spots = basket_until(16) + List.filled(2, Spot.knees(:ruth))
+  expect acts(:ruth, spots)[17].person.plan == :milk
+  spots[7] = :on(:letter)
+  expect acts(:ruth, spots)[17].person.plan == :address_again
+}
+
+test "someone who's held when they meant to take their answer to town still owes it" {
+  done = acts(:albert, basket_until(16) + [:knees(:albert), :knees(:albert), :basket, :basket])
+  expect done[16..].map(act => (act.errand, act.person.has_answered))
+    == [(:fairlawns, false), (:fairlawns, false), (:suit_again, false), (:fairlawns_late, true)]
+}
