@@ -24,8 +24,9 @@
 - Knees are on offer only when their owner is sitting in the sunlit room.
 - Finding the cat on a thing costs half an hour in that room. The fallback then goes ahead, even if
   the cat has left.
-- Someone under the cat waits until their errand's time is up, and then gives it up for its fallback,
-  or for their next errand if it has none.
+- Someone under the cat waits until their errand's time is up, and then gives it up for its first
+  fallback, or for their next errand if it has none.
+- Nell's sarabande needs both the sheet music and the cello, and she has a fallback for each.
 - A conversation needs its two people alone. Town isn't a room, and someone who only picks a thing up
   on their way out doesn't count as being in the room.
 - Martin tells Ruth about his job only after talking to Albert, and she tells him about her letter

@@ -49,7 +49,7 @@ pub fn Day.spots(self) -> List<Spot> {
   sun = sunlit_room(@time())
   var spots = List<Spot>()
   for thing in Thing.all {
-    is_in_hand = Who.all.any(who => household.person(who).thing_in_hand() == thing)
+    is_in_hand = Who.all.any(who => household.person(who).has_in_hand(thing))
     if thing.room == sun and not is_in_hand { spots.push(:on(thing)) }
   }
 

@@ -94,41 +94,46 @@ pub table Errand   | place: Place    | until: Time | next: Errand | is_seated: B
   supper           | :room(:kitchen) | at(19, 0)   | :supper      | true
 }
 
-fn needs(thing: Thing, fallback: Errand) -> Need? { Need { thing, fallback } }
+fn need(thing: Thing, fallback: Errand) -> Need { Need { thing, fallback } }
 
-pub table need_of(errand: Errand) -> Need? {
-  :shopping         => needs(:bag, :larder)
-  :pie              => needs(:recipe_book, :onions)
-  :address          => needs(:letter, :oven)
-  :folding          => needs(:laundry, :darning)
-  :milk             => needs(:bag, :tinned_milk)
-  :address_again    => needs(:letter, :gravy)
-  :last_post        => needs(:bag, :supper)
-  :train            => needs(:coat, :mackintosh)
-  :applications     => needs(:typewriter, :longhand)
-  :cricket          => needs(:wireless, :transistor)
-  :library          => needs(:coat, :gutter)
-  :changing         => needs(:cardigan, :stove)
-  :pub              => needs(:coat, :cutlery)
-  :scales           => needs(:cello, :toast)
-  :toast            => needs(:bread_bin, :apples)
-  :essay            => needs(:homework, :puncture)
-  :sarabande        => needs(:music, :harbottles_early)
-  :polish           => needs(:cello, :atlas)
-  :harbottles       => needs(:cello, :atlas)
-  :harbottles_early => needs(:cello, :atlas)
-  :bath             => needs(:laundry, :sink)
-  :polish_again     => needs(:cello, :sink)
-  :harbottles_late  => needs(:cello, :sink)
-  :seedlings        => needs(:boots, :clock)
-  :crossword        => needs(:newspaper, :old_papers)
-  :lunch            => needs(:bread_bin, :biscuits)
-  :sky              => needs(:jigsaw, :dishes)
-  :suit             => needs(:suitcase, :tea)
-  :lock_up          => needs(:boots, :fire)
-  :suit_again       => needs(:suitcase, :fire)
-  :fairlawns_late   => needs(:boots, :supper)
-  else              => none
+// Someone who gives an errand up under the cat turns to the first of its fallbacks.
+pub table needs_of(errand: Errand) -> List<Need> {
+  :shopping         => [need(:bag, :larder)]
+  :pie              => [need(:recipe_book, :onions)]
+  :address          => [need(:letter, :oven)]
+  :folding          => [need(:laundry, :darning)]
+  :milk             => [need(:bag, :tinned_milk)]
+  :address_again    => [need(:letter, :gravy)]
+  :last_post        => [need(:bag, :supper)]
+  :train            => [need(:coat, :mackintosh)]
+  :applications     => [need(:typewriter, :longhand)]
+  :cricket          => [need(:wireless, :transistor)]
+  :library          => [need(:coat, :gutter)]
+  :changing         => [need(:cardigan, :stove)]
+  :pub              => [need(:coat, :cutlery)]
+  :scales           => [need(:cello, :toast)]
+  :toast            => [need(:bread_bin, :apples)]
+  :essay            => [need(:homework, :puncture)]
+  :sarabande        => [need(:music, :harbottles_early), need(:cello, :ceiling)]
+  :polish           => [need(:cello, :atlas)]
+  :harbottles       => [need(:cello, :atlas)]
+  :harbottles_early => [need(:cello, :atlas)]
+  :bath             => [need(:laundry, :sink)]
+  :polish_again     => [need(:cello, :sink)]
+  :harbottles_late  => [need(:cello, :sink)]
+  :seedlings        => [need(:boots, :clock)]
+  :crossword        => [need(:newspaper, :old_papers)]
+  :lunch            => [need(:bread_bin, :biscuits)]
+  :sky              => [need(:jigsaw, :dishes)]
+  :suit             => [need(:suitcase, :tea)]
+  :lock_up          => [need(:boots, :fire)]
+  :suit_again       => [need(:suitcase, :fire)]
+  :fairlawns_late   => [need(:boots, :supper)]
+  else              => []
+}
+
+pub fn Errand.needs(self, thing: Thing) -> Bool {
+  needs_of(self).any(wanted => wanted.thing == thing)
 }
 
 pub table first_errand(who: Who) -> Errand {

@@ -6,7 +6,7 @@ fn possible_errands(who: Who) -> List<Errand> {
   while at < found.size {
     errand = found[at]
     found.push_unique(errand.next)
-    if need_of(errand) is some(need) { found.push_unique(need.fallback) }
+    for wanted in needs_of(errand) { found.push_unique(wanted.fallback) }
     if second_try(errand) is some(retry) { found.push_unique(retry) }
     at += 1
   }
@@ -25,17 +25,16 @@ test "plans lead forward in time, and to supper only at the end of the day" {
   if errand == :supper { return }
   expect errand.next.until > errand.until
   expect (errand.next == :supper) == (errand.until == supper_time)
-  if need_of(errand) is some(need) and need.fallback == :supper {
+  if needs_of(errand).any(wanted => wanted.fallback == :supper) {
     expect errand.until == supper_time
   }
 }
 
 test "no fallback needs the thing that it's a fallback for" {
-  need = need_of(each(Errand.all)) else return
-  expect need_of(need.fallback)?.thing != need.thing
+  expect needs_of(each(Errand.all)).all(wanted => not wanted.fallback.needs(wanted.thing))
 }
 
 test "every thing is wanted by somebody" {
   thing = each(Thing.all)
-  expect Errand.all.any(errand => need_of(errand)?.thing == thing)
+  expect Errand.all.any(errand => errand.needs(thing))
 }

@@ -2,7 +2,7 @@
 import ./comparison
 import ./days { Day, naps_in_a_day }
 import ./errand_words { errand_words }
-import ./errands { Errand, need_of }
+import ./errands { Errand, needs_of }
 import ./evening { supper_of, tell_evening }
 import ./forecast
 import ./house { Thing, Who }
@@ -49,7 +49,9 @@ fn each_situation(visit: fn(Day)) {
 }
 
 fn things_in_use(scene: Scene) -> List<Thing> {
-  scene.acts.filter(act => not act.deed.is_obstacle()).filter_map(act => need_of(act.errand)?.thing)
+  scene.acts
+    .filter(act => not act.deed.is_obstacle())
+    .flat_map(act => needs_of(act.errand).map(need => need.thing))
 }
 
 test "the house always makes physical sense" {

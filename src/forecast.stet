@@ -1,7 +1,7 @@
 // What the cat can tell of people's plans, so that the player needn't choose blindly.
 import ./days { Day }
 import ./errand_words { errand_words }
-import ./errands { Errand, need_of }
+import ./errands { Errand, Need, needs_of }
 import ./house { Spot, Time, Who, half_hour, supper_time }
 import ./page { Page }
 import ./people { Person }
@@ -34,7 +34,7 @@ fn tell_plan(edit page: Page, start: Person, now: Time) {
   for time in now..min(now + horizon, supper_time) by half_hour {
     act = person.act(time, :basket)
     entry = if act.deed == :begins {
-      intention(act.errand) + fallback_note(act.errand)
+      intention(act.errand) + needs_of(act.errand).map(fallback_note).join("")
     } else {
       "stay {whereabouts(act.errand)}"
     }
@@ -53,8 +53,7 @@ fn whereabouts(errand: Errand) -> Text {
 
 fn intention(errand: Errand) -> Text { "{errand_words(errand, []).aim} ({whereabouts(errand)})" }
 
-fn fallback_note(errand: Errand) -> Text {
-  need = need_of(errand) else return ""
+fn fallback_note(need: Need) -> Text {
   instead = if need.fallback == :supper { "give it up" } else { intention(need.fallback) }
   ", or without {need.thing.label}, {instead}"
 }

@@ -19,6 +19,12 @@ test "plans come with their places and fallbacks" {
   )
 }
 
+test "an errand that needs two things has a fallback for each" {
+  expect plans(List.filled(5, Spot.basket)).contains(
+    "or without the sheet music, take the cello to Harbottle's (in town), or without the cello case, lie on her floor"
+  )
+}
+
 test "plans stop at supper" {
   prose = plans(List.filled(9, Spot.basket))
   expect prose.contains("5:30") and not prose.contains("6:00")

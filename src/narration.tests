@@ -45,3 +45,9 @@ test "a talk that comes too late says so" {
   naps = [Spot.on(:coat)] + List.filled(7, Spot.basket) + [Spot.on(:cardigan), :on(:coat)]
   expect told(naps).contains("I've already posted it")
 }
+
+test "Nell can't play the sarabande while the cat is on the cello, or on the music" {
+  prose = told(List.filled(5, Spot.basket) + [Spot.on(each(:cello, :music))])
+  expect prose.contains("1:00 Nell means to play the sarabande, and comes for the")
+  expect not prose.contains("Nell plays")
+}

@@ -1,6 +1,6 @@
 // What one person does with half an hour. Nothing here knows about the other people or what has
 // been said, so only the cat can bend a plan.
-import ./errands { Errand, first_errand, need_of, second_try }
+import ./errands { Errand, first_errand, needs_of, second_try }
 import ./house { Place, Spot, Thing, Time, Who, half_hour }
 
 pub type Person {
@@ -30,7 +30,7 @@ pub fn Deed.is_obstacle(self) -> Bool {
 }
 
 pub spec fn Act.uses(self, thing: Thing) -> Bool {
-  @deed is :begins | :carries_on and need_of(@errand) is some(need) and need.thing == thing
+  @deed is :begins | :carries_on and needs_of(@errand).any(need => need.thing == thing)
 }
 
 // Their plan is the errand after this one, or its second try if they still owe their answer.
@@ -47,10 +47,8 @@ pub fn Person.at_breakfast(who: Who) -> Person {
   Person { who, plan: first_errand(who), place: :room(:kitchen) }
 }
 
-// The thing that they're in the middle of using, which the cat can't get at.
-pub fn Person.thing_in_hand(self) -> Thing? {
-  if @has_begun { need_of(@plan)?.thing } else { none }
-}
+// Whether they're in the middle of using this thing, so that the cat can't get at it.
+pub fn Person.has_in_hand(self, thing: Thing) -> Bool { @has_begun and @plan.needs(thing) }
 
 fn Person.take_up(self, errand: Errand) -> Person {
   plan = if @has_answered { errand } else { second_try(errand) else errand }
@@ -68,17 +66,15 @@ pub fn Person.act(self, now: Time, cat: Spot) -> Act {
 
   // An obstacle is real, and is discovered in person.
   claim if result.deed is :finds_cat(thing) {
-    cat == :on(thing)
-      and need_of(@plan)?.thing == thing
-      and result.person.place == :room(thing.room)
+    cat == :on(thing) and @plan.needs(thing) and result.person.place == :room(thing.room)
   }
 
   // They're held just when they'd have to get up, and finish what they were doing until then.
   claim (result.deed == :is_held) == (cat == :knees(@who) and not @has_begun)
 
   // Whoever finds the cat on what they need turns to their fallback.
-  claim if result.deed is :finds_cat(_) and need_of(@plan) is some(need) {
-    result.person.plan == need.fallback
+  claim if result.deed is :finds_cat(thing) {
+    needs_of(@plan).any(need => need.thing == thing and result.person.plan == need.fallback)
   }
 
   // Whoever is held waits until the errand's time is up. They then turn to its fallback, or move on
@@ -86,7 +82,7 @@ pub fn Person.act(self, now: Time, cat: Spot) -> Act {
   claim if result.deed == :is_held {
     if now + half_hour < @plan.until {
       result.person == self
-    } else if need_of(@plan) is some(need) {
+    } else if needs_of(@plan).first() is some(need) {
       result.person.plan == need.fallback
     } else {
       result.person.has_moved_on_from(@plan)
@@ -114,16 +110,16 @@ pub fn Person.act(self, now: Time, cat: Spot) -> Act {
   claim if result.person.has_answered != @has_answered { result.person.place == :town }
 
   errand = @plan
-  need = need_of(errand)
+  needs = needs_of(errand)
   is_time_up = now + half_hour >= errand.until
 
   if cat == :knees(@who) and not @has_begun {
     // They wait while there's still time for the errand, and then give it up.
-    person = if is_time_up { @take_up(need?.fallback else errand.next) } else { self }
+    person = if is_time_up { @take_up(needs.first()?.fallback else errand.next) } else { self }
     return Act { errand, deed: :is_held, person }
   }
 
-  if need is some(wanted) and cat == :on(wanted.thing) {
+  if needs.first_where(need => cat == :on(need.thing)) is some(wanted) {
     place: Place = :room(wanted.thing.room)
     person = Person { ..@take_up(wanted.fallback), place, is_seated: false }
     return Act { errand, deed: :finds_cat(wanted.thing), person }

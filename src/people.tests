@@ -20,7 +20,7 @@ test "Martin goes out in his coat, and keeps it" {
   done = acts(:martin, [:basket, :basket])
   expect done.map(act => act.deed) == [:begins, :carries_on]
   expect done[1].person.place == :town
-  expect done[1].person.thing_in_hand() == :coat
+  expect done[1].person.has_in_hand(:coat) and not done[1].person.has_in_hand(:boots)
 }
 
 test "a cat on the coat sends Martin to the shed, even if it then gets off" {
