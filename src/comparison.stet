@@ -1,7 +1,7 @@
 // Tells what would have happened had the cat slept in the basket.
 import ./days { Day, NapCount, time_of_nap }
 import ./dialogue { topic }
-import ./errand_words { errand_words }
+import ./errand_words { doing_line }
 import ./evening { supper_of }
 import ./matters { Matter, Outcome }
 import ./page { Page, clock_text }
@@ -52,7 +52,7 @@ pub fn tell_what_if(edit page: Page, day: Day, first: NapCount) {
 // The lines for the errands that begin in this scene.
 fn doings(scene: Scene) -> List<Text> {
   said = scene.said_before()
-  scene.acts.filter(act => act.deed == :begins).map(act => errand_words(act.errand, said).line)
+  scene.acts.filter_map(act => doing_line(act, said))
 }
 
 // Tells what's done in the other day, and at no time in ours.

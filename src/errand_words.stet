@@ -1,19 +1,56 @@
 // How each errand is told. A line has to read well however the person came to the errand, and
 // whoever else is in the room.
 import ./errands { Errand }
+import ./house { Thing }
+import ./people { Act }
+import ./scenes { Scene }
 import ./talks { Talk }
+import ./telltales { things_shown_in_use }
 
 // `aim` completes "Ruth means to", and `line` is told when the errand begins.
-pub data Words { aim: Str, line: Str }
+data Words { aim: Str, line: Str }
 
 fn words(aim: Str, line: Str) -> Words { Words { aim, line } }
 
-pub fn errand_words(errand: Errand, said: [Talk]) -> Words {
-  plain = usual_words(errand)
+pub fn aim_of(errand: Errand) -> Str { usual_words(errand).aim }
+
+// Tells the errand, if this act begins it. Other modules have no other way to get an errand's line.
+pub fn doing_line(act: Act, said: [Talk]) -> Str? {
+  claim (result is not none) == (act.deed == :begins)
+  claim if result is some(line) {
+    line == usual_words(act.errand).line or retold(act.errand)?.1 == line
+  }
+
+  if act.deed == :begins { errand_line(act.errand, said) } else { none }
+}
+
+// The player never reads of a thing being used while the cat is on it. This goes by the words of
+// the lines, so it's false if a need is left out of the errands' table.
+pub proof fn no_line_uses_what_the_cat_is_on(scene: Scene, said: [Talk], thing: Thing) {
+  require scene.cat == :on(thing)
+  claim every act in scene.acts {
+    doing_line(act, said) is none or not uses_shown.has((act.errand, thing))
+  }
+}
+
+const uses_shown: List<(Errand, Thing)> = every_line()
+  .flat_map(((errand, line)) => { things_shown_in_use(line).map(thing => (errand, thing)) })
+
+fn every_line() -> List<(Errand, Str)> {
+  var lines = List<(Errand, Str)>()
+  for errand in Errand.all {
+    lines.push((errand, usual_words(errand).line))
+    if retold(errand) is some((_, line)) { lines.push((errand, line)) }
+  }
+
+  lines
+}
+
+fn errand_line(errand: Errand, said: [Talk]) -> Str {
   if retold(errand) is some((talk, line)) and said.has(talk) {
-    words(plain.aim, line)
+    line
   } else {
-    plain
+    usual_words(errand).line
   }
 }
 
@@ -270,11 +307,19 @@ fn retold(errand: Errand) -> (Talk, Str)? {
 
 test "every errand's line is a whole sentence" {
   errand = each(Errand.all)
-  line = errand_words(errand, each([], Talk.all.map(talk => talk))).line
+  line = errand_line(errand, each([], Talk.all.map(talk => talk)))
   expect line[0] is 'A'..='Z' and line.ends_with(".")
 }
 
 test "Ruth's answer depends on whether she has told Martin of the offer" {
-  expect errand_words(:post, [:bench, :job]).line.contains("can't be spared")
-  expect errand_words(:post, [:bench, :job, :offer]).line.contains("YES")
+  expect errand_line(:post, [:bench, :job]).contains("can't be spared")
+  expect errand_line(:post, [:bench, :job, :offer]).contains("YES")
+}
+
+test "a line shows all that its errand needs and no more, but for three things taken to town" {
+  unsaid: List<(Errand, Thing)> = [(:last_post, :bag), (:pub, :coat), (:fairlawns_late, :boots)]
+  (errand, line) = each(every_line())
+  shown = things_shown_in_use(line)
+  expect Thing.all.filter(thing => errand.needs(thing))
+    == Thing.all.filter(thing => shown.has(thing) or unsaid.has((errand, thing)))
 }

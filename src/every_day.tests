@@ -1,7 +1,7 @@
 // Walks through every situation that a player can bring about, and checks the story in each.
 import ./comparison
 import ./days { Day, naps_in_a_day }
-import ./errand_words { errand_words }
+import ./errand_words { doing_line }
 import ./errands { Errand, needs_of }
 import ./evening { supper_of, tell_evening }
 import ./forecast
@@ -144,8 +144,7 @@ test "what's said in town agrees with how the day ends" {
       for matter in Matter.all {
         act = scene.acts[Int(matter.owner)]
         if act.deed == :begins and act.errand.gives_answer() {
-          is_retold =
-            errand_words(act.errand, scene.said_before()).line != errand_words(act.errand, []).line
+          is_retold = doing_line(act, scene.said_before()) != doing_line(act, [])
           expect is_retold == (matter.outcome(lived) == :saved)
         }
       }

@@ -1,6 +1,6 @@
 // What the cat can tell of people's plans, so that the player needn't choose blindly.
 import ./days { Day }
-import ./errand_words { errand_words }
+import ./errand_words { aim_of }
 import ./errands { Errand, Need, needs_of }
 import ./house { Spot, Time, Who, half_hour, supper_time }
 import ./page { Page }
@@ -51,7 +51,7 @@ fn whereabouts(errand: Errand) -> Text {
   }
 }
 
-fn intention(errand: Errand) -> Text { "{errand_words(errand, []).aim} ({whereabouts(errand)})" }
+fn intention(errand: Errand) -> Text { "{aim_of(errand)} ({whereabouts(errand)})" }
 
 fn fallback_note(need: Need) -> Text {
   instead = if need.fallback == :supper { "give it up" } else { intention(need.fallback) }

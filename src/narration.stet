@@ -2,7 +2,7 @@
 import ./cat_words { refusal_line, settling_line, spot_label }
 import ./days { Day, is_in_the_sun }
 import ./dialogue
-import ./errand_words { errand_words }
+import ./errand_words { aim_of, doing_line }
 import ./house { Room }
 import ./page { Page, listed, margin }
 import ./people { Act }
@@ -82,16 +82,13 @@ fn company_line(room: Room, scene: Scene, previous: read Scene?) -> Text? {
 
 fn act_line(act: Act, previous: Act?, said: [Talk]) -> Text? {
   name = act.person.who.label
-  words = errand_words(act.errand, said)
+  aim = aim_of(act.errand)
   match act.deed {
-    :begins => words.line
-    :carries_on => none
-    :finds_cat(thing) =>
-      "{name} means to {words.aim}, and comes for {thing.label}. {refusal_line(thing)}"
+    :begins | :carries_on => doing_line(act, said)
+    :finds_cat(thing) => "{name} means to {aim}, and comes for {thing.label}. {refusal_line(thing)}"
     :is_held if previous?.deed != :is_held =>
-      "{name} means to {words.aim}, but that would involve standing up. It's out of the question."
-    :is_held if previous?.errand != act.errand =>
-      "{name} can't {words.aim} either. You are still there."
+      "{name} means to {aim}, but that would involve standing up. It's out of the question."
+    :is_held if previous?.errand != act.errand => "{name} can't {aim} either. You are still there."
     :is_held => none
   }
 }
