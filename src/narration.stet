@@ -3,7 +3,7 @@ import ./cat_words { refusal_line, settling_line, spot_label }
 import ./days { Day, is_in_the_sun }
 import ./dialogue
 import ./errand_words { aim_of, doing_line }
-import ./house { Room }
+import ./house { Room, Who }
 import ./page { Page, listed, margin }
 import ./people { Act }
 import ./scenes { Scene }
@@ -12,6 +12,11 @@ import ./talks { Talk }
 // Tells the day's latest hour.
 pub fn tell_hour(edit page: Page, day: Day) {
   require not day.naps.is_empty()
+
+  // What's told is this day's own latest hour.
+  claim before tell_scene(_, told) {
+    told.size > 2 * day.naps.size - 2 and told == day.scenes().first_items(told.size)
+  }
 
   lived = day.scenes()
   first = lived.size - 2
@@ -32,8 +37,19 @@ fn nap_line(scene: Scene, previous: read Scene?) -> Text {
   "The sun has moved on. You keep {spot_label(scene.cat)}, on principle."
 }
 
+spec fn are_together(lived: [Scene], a: Who, b: Who) -> Bool {
+  lived.last() is some(scene) and scene.after.share_a_room(a, b)
+}
+
 // Tells the last of these scenes. Those before it say what is already old news.
 fn tell_scene(edit page: Page, lived: [Scene]) {
+  // People talk only when they share a room, whether it's small talk or one of the conversations.
+  claim before dialogue.quiet_line(a, b, _) { are_together(lived, a, b) }
+  claim before dialogue.crowded_line(talk, _) { are_together(lived, talk.first, talk.second) }
+  claim before dialogue.talk_lines(talk, _) {
+    are_together(lived, talk.first, talk.second) and lived[lived.size - 1].talks.has(talk)
+  }
+
   scene = lived[lived.size - 1]
   previous = lived.get(lived.size - 2)
   said = scene.said_before()

@@ -21,16 +21,24 @@ pub fn Household.at_breakfast() -> Household {
 
 pub fn Household.person(self, who: Who) -> Person { @people[Int(who)] }
 
+pub spec fn Household.share_a_room(self, a: Who, b: Who) -> Bool {
+  a != b and @person(a).place is :room(room) and @person(b).place == :room(room)
+}
+
 pub fn Household.who_is_in(self, room: Room) -> List<Who> {
   Who.all.filter(who => @person(who).place == :room(room))
 }
 
 pub fn Household.are_alone(self, talk: Talk) -> Bool {
+  claim result
+    == (@share_a_room(talk.first, talk.second)
+      and every who: Who { who == talk.second or not @share_a_room(talk.first, who) })
+
   place = @person(talk.first).place
   place != :town and Who.all.all(who => (@person(who).place == place) == talk.involves(who))
 }
 
-// The narration is made from these, so the claims cover all that it can tell of.
+// The narration is made from these.
 pub type Scene {
   pub readonly time: Time,
   pub readonly cat: Spot,
@@ -38,6 +46,8 @@ pub type Scene {
   pub readonly talks: List<Talk>,
   pub readonly after: Household,
 }
+  // Everyone ends up as their act left them.
+  claim every who: Who { @after.person(who) == @acts[Int(who)].person }
   // Nobody uses a thing while the cat is on it.
   claim if @cat is :on(thing) {
     every act in @acts { not act.uses(thing) }
