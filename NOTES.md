@@ -13,7 +13,8 @@
 1. Nobody uses a thing while the cat is on it.
 2. Nobody moves a sleeping cat: whoever is under it stays where they are.
 3. Nobody changes a plan until they have come to the cat's room and found it in their way.
-4. People talk only when they share a room, and nobody has the same conversation twice.
+4. People talk only when they share a room, small talk included, and nobody has the same
+   conversation twice.
 5. The comparison day differs from yours only through where the cat slept.
 6. The cat's only power is choosing where to sleep. Looking, listening and asking change nothing.
 

@@ -1,5 +1,5 @@
 // How each errand is told. A line has to read well however the person came to the errand, and
-// whoever else is in the room.
+// whoever else is in the room. There may be nobody, so no line has anyone speak in the house.
 import ./errands { Errand }
 import ./house { Thing }
 import ./people { Act }
@@ -127,7 +127,7 @@ fn usual_words(errand: Errand) -> Words {
     )
     :changing => words(
       "change out of his suit",
-      "Martin changes into his cardigan on the landing, and says that it's been a long day.",
+      "Martin changes into his cardigan on the landing, like a man who has had a long day.",
     )
     :mower =>
       words("oil the mower", "Martin oils the mower in the shed. It has never been so well oiled.")
@@ -280,7 +280,7 @@ fn retold(errand: Errand) -> (Talk, Str)? {
     :applications => (:job, "Martin types \"Dear Sirs\" in the study, as loudly as he likes.")
     :cricket => (:job, "Martin sits in the parlour with the cricket turned up.")
     :library =>
-      (:job, "Martin goes out in his coat to read the vacancies at the library, and says so.")
+      (:job, "Martin goes out in his coat to read the vacancies at the library, by the front door.")
     :changing =>
       (:job, "Martin changes into his cardigan on the landing, and hangs the suit at the back.")
     :sums => (:park, "In the attic, Nell tears up a page of sums.")

@@ -5,13 +5,15 @@ import ./errand_words { doing_line }
 import ./errands { Errand, needs_of }
 import ./evening { supper_of, tell_evening }
 import ./forecast
-import ./house { Thing, Who }
+import ./house { Room, Thing, Who }
 import ./matters { Matter, Outcome }
 import ./narration
-import ./page { Page, width }
+import ./page { Page, clock_text, width }
 import ./people { Act }
+import ./reader { Entry, entries }
 import ./scenes { Scene }
 import ./talks { Talk }
+import ./telltales { things_shown_in_use }
 
 // Days with the same key go on in the same way, so it's enough to follow one of them.
 fn situation(day: Day) -> Text {
@@ -150,4 +152,55 @@ test "what's said in town agrees with how the day ends" {
       }
     }
   })
+}
+
+// Visits all that the player can be told during the day, with the scene at the time in its margin.
+fn each_entry(visit: fn(Entry, Scene)) {
+  each_situation(day => {
+    var page = Page.new()
+    narration.tell_hour(edit page, day)
+    told = entries(page)
+    latest = copy day.scenes().last_items(2)
+    expect Set.of(told.map(entry => entry.clock))
+      == Set.of(latest.map(scene => clock_text(scene.time)))
+    for scene in latest {
+      for entry in told.filter(entry => entry.clock == clock_text(scene.time)) {
+        visit(entry, scene)
+      }
+    }
+  })
+}
+
+test "the player never reads of anyone using what the cat is on" {
+  set_time_limit(120s)
+  var seen = Set<(Text, Thing)>()
+  each_entry((entry, scene) => {
+    if scene.cat is :on(thing) and not entry.is_obstacle() and not entry.is_set_apart {
+      seen.add((entry.text, thing))
+    }
+  })
+
+  expect Thing.all.all(thing => seen.any(pair => pair.1 == thing))
+  expect seen.keys().filter(((text, thing)) => things_shown_in_use(text).has(thing)) == []
+}
+
+// Those who are named together are in one room, and whoever speaks has a listener there.
+fn is_within_earshot(entry: Entry, scene: Scene) -> Bool {
+  people = entry.people()
+  is_speech = entry.has_speech() and not entry.is_obstacle()  // Anyone may address the cat.
+  if people.size < 2 and not is_speech { return true }
+  Room.all.any(room => {
+    company = scene.after.who_is_in(room)
+    company.size >= 2 and people.all(who => company.has(who))
+  })
+}
+
+test "the player never reads of anyone talking to somebody who isn't there" {
+  set_time_limit(120s)
+  var unheard = Set<Text>()
+  each_entry((entry, scene) => {
+    if not is_within_earshot(entry, scene) { unheard.add(entry.text) }
+  })
+
+  expect unheard.keys() == []
 }
