@@ -34,13 +34,24 @@ pub fn parse(line: Str, menu: [Spot], current: Spot) -> Command {
 // The question may name an hour, as in "what if from 2", "2pm" or "14:00".
 fn what_if(words: [Text]) -> Command {
   word = words.first_where(word => word[0].is_digit()) else return :what_if(0)
-  named = word.trim_suffix("am").trim_suffix("pm").trim_suffix(":00").to_int()
-  for nap in 0..naps_in_a_day {
-    time = time_of_nap(nap)
-    if named == o_clock(time) or named == time / hour { return :what_if(nap) }
+  named = word.trim_suffix("am").trim_suffix("pm").trim_suffix(":00").to_int() else return :unclear
+  :what_if(nap_at(named) else return :unclear)
+}
+
+fn nap_at(named: Int) -> NapCount? {
+  // The naps begin on the hours from eight to five, by either clock.
+  claim match named {
+    1..=5 => result == named + 4
+    8..=17 => result == named - 8
+    else => result is none
   }
 
-  :unclear
+  for nap in 0..naps_in_a_day {
+    time = time_of_nap(nap)
+    if named == o_clock(time) or named == time / hour { return nap }
+  }
+
+  none
 }
 
 // Splits at spaces and punctuation. A minus sign stays, so that -1 isn't taken for 1.

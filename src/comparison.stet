@@ -12,6 +12,17 @@ import ./talks { Talk }
 pub fn tell_what_if(edit page: Page, day: Day, first: NapCount) {
   require day.is_over()
 
+  // The day that's reported has the player's naps up to `first`, and the basket from then on.
+  claim before tell_differences(_, played, supposed) {
+    played == day and supposed.naps.size == day.naps.size and every at, nap in supposed.naps {
+      nap == if at < first { day.naps[at] } else { :basket }
+    }
+  }
+
+  // It's reported unless it's the day that was played.
+  claim tell_differences.calls.size
+    == if every at, nap in day.naps { at < first or nap == :basket } { 0 } else { 1 }
+
   other = day.in_basket_from(first)
   span = if first == 0 { "all day" } else { "from {clock_text(time_of_nap(first))} on" }
   if other == day {
@@ -19,9 +30,13 @@ pub fn tell_what_if(edit page: Page, day: Day, first: NapCount) {
     return
   }
 
+  page.paragraph("Suppose that you had slept in the basket {span}.")
+  tell_differences(edit page, day, other)
+}
+
+fn tell_differences(edit page: Page, day: Day, other: Day) {
   ours = day.scenes()
   theirs = other.scenes()
-  page.paragraph("Suppose that you had slept in the basket {span}.")
   tell_other_doings(edit page, ours, theirs)
   tell_talks_only_in(edit page, ours, theirs, "These conversations would never have happened:")
   tell_talks_only_in(edit page, theirs, ours, "These would have happened, but for you:")

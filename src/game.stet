@@ -44,6 +44,15 @@ fn Game.obey(edit self, command: Command) -> Page {
     else => @day == old @day
   }
 
+  // After supper, "what if" is answered for the day that was played and the hour that was asked.
+  claim before comparison.tell_what_if(_, day, first) {
+    command == :what_if(first) and day == old @day and day.is_over()
+  }
+
+  claim if command is :what_if(_) and @day.is_over() {
+    any comparison.tell_what_if(answer, _, _) returned _ { result == answer }
+  }
+
   var page = Page.new()
   match command {
     :sleep(spot) => if @day.sleep(spot) {
