@@ -323,3 +323,9 @@ test "a line shows all that its errand needs and no more, but for three things t
   expect Thing.all.filter(thing => errand.needs(thing))
     == Thing.all.filter(thing => shown.has(thing) or unsaid.has((errand, thing)))
 }
+
+test "the errands that give an answer are those whose lines say so" {
+  answers = ["can't be spared", "YES", "his offer", "takes the room", "needed elsewhere"]
+  (errand, line) = each(every_line())
+  expect errand.gives_answer() == answers.any(answer => line.contains(answer))
+}

@@ -154,6 +154,26 @@ test "what's said in town agrees with how the day ends" {
   })
 }
 
+test "nobody answers twice, and a second try goes to just those who missed their first" {
+  set_time_limit(120s)
+  chances: List<(Who, List<Errand>, Errand)> = [
+    (:ruth, [:post], :address_again),
+    (:nell, [:harbottles, :harbottles_early], :polish_again),
+    (:albert, [:fairlawns], :suit_again),
+  ]
+
+  each_situation(day => {
+    if not day.is_over() { return }
+    lived = day.scenes()
+    for (who, first_chances, retry) in chances {
+      acts = lived.map(scene => scene.acts[Int(who)])
+      begun = acts.filter(act => act.deed == :begins).map(act => act.errand)
+      expect begun.count(errand => errand.gives_answer()) <= 1
+      expect acts.any(act => act.errand == retry) != begun.any(errand => first_chances.has(errand))
+    }
+  })
+}
+
 // Visits all that the player can be told during the day, with the scene at the time in its margin.
 fn each_entry(visit: fn(Entry, Scene)) {
   each_situation(day => {

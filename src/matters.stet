@@ -18,6 +18,20 @@ pub type Outcome =
   | saved
 
 pub fn Matter.outcome(self, lived: [Scene]) -> Outcome {
+  // Nothing is lost or saved without an answer, and nobody is told without the talk.
+  claim (result is :given_up | :told_too_late | :saved)
+    == any scene in lived { scene.after.person(@owner).has_answered }
+
+  claim (result is :told_too_late | :told | :saved) == any scene in lived { scene.talks.has(@talk) }
+
+  // A talk is too late just if the answer had gone before it.
+  claim if result is :told_too_late | :told | :saved {
+    any scene in lived {
+      scene.talks.has(@talk)
+        and scene.after.person(@owner).has_answered == (result == :told_too_late)
+    }
+  }
+
   is_answered = lived.any(scene => scene.after.person(@owner).has_answered)
   talk = lived.first_where(scene => scene.talks.has(@talk)) else {
     return if is_answered { :given_up } else { :put_off }
