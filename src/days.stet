@@ -2,6 +2,7 @@
 // differ in any other way.
 import ./house { Spot, Thing, Time, Who, breakfast_time, hour, sunlit_room, supper_time }
 import ./scenes { Household, Scene }
+import ./talks { Talk }
 
 pub const naps_in_a_day = (supper_time - breakfast_time) / hour
 
@@ -25,10 +26,16 @@ spec fn before_scene(lived: [Scene], at: Int) -> Household {
   if 0 < at <= lived.size { lived[at - 1].after } else { Household.at_breakfast() }
 }
 
+spec fn has_only_new_talks(scene: Scene, before: Household) -> Bool {
+  scene.after.said == before.said + scene.talks
+    and every talk in scene.talks { not before.said.has(talk) }
+}
+
 // Two scenes for each nap.
 pub fn Day.scenes(self) -> List<Scene> uses nothing {
   claim result.size == 2 * @naps.size
   claim every at, scene in result { scene == Scene.new(before_scene(result, at), @naps[at / 2]) }
+  claim every at, scene in result { has_only_new_talks(scene, before_scene(result, at)) }
 
   var lived = List<Scene>()
   for half in 0..2 * @naps.size {
@@ -37,6 +44,16 @@ pub fn Day.scenes(self) -> List<Scene> uses nothing {
   }
 
   lived
+}
+
+// However much later in the day it is, a talk is remembered, and isn't had again.
+pub proof fn no_talk_is_repeated(day: Day, talk: Talk, earlier: Size, later: Size) {
+  require earlier < later < 2 * day.naps.size
+  claim if day.scenes() returns lived and lived[earlier].talks.has(talk) {
+    lived[later].after.said.has(talk) and not lived[later].talks.has(talk)
+  }
+
+  if earlier + 1 < later { no_talk_is_repeated(day, talk, earlier, later - 1) }
 }
 
 pub fn Day.household(self) -> Household { @scenes().last()?.after else Household.at_breakfast() }

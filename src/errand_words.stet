@@ -1,7 +1,7 @@
 // How each errand is told. A line has to read well however the person came to the errand, and
 // whoever else is in the room. There may be nobody, so no line has anyone speak in the house.
 import ./errands { Errand }
-import ./house { Thing }
+import ./house { Room, Thing }
 import ./people { Act }
 import ./scenes { Scene }
 import ./talks { Talk }
@@ -328,4 +328,14 @@ test "the errands that give an answer are those whose lines say so" {
   answers = ["can't be spared", "YES", "his offer", "takes the room", "needed elsewhere"]
   (errand, line) = each(every_line())
   expect errand.gives_answer() == answers.any(answer => line.contains(answer))
+}
+
+test "a line names no room but the one that its errand is in" {
+  (errand, line) = each(every_line())
+  expect Room.all.all(room => not line.contains(room.label) or errand.place == :room(room))
+}
+
+test "whoever is told of as sitting is seated" {
+  (errand, line) = each(every_line())
+  expect errand.is_seated or not line.contains(" sits ")
 }

@@ -15,6 +15,15 @@ pub table Talk | first: Who | second: Who | after: Talk? = none {
 pub fn Talk.involves(self, who: Who) -> Bool { who == @first or who == @second }
 
 pub fn Talk.is_ready(self, said: [Talk]) -> Bool {
+  // Three of them wait for another, and the rest only for a chance.
+  claim result
+    == (not said.has(self) and match self {
+      :job => said.has(:bench)
+      :offer => said.has(:job)
+      :burden => said.has(:edie)
+      else => true
+    })
+
   not said.has(self) and (@after is not some(earlier) or said.has(earlier))
 }
 
