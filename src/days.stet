@@ -1,6 +1,6 @@
 // A day is nothing but the cat's naps. Everything else is worked out from them, so two days can't
 // differ in any other way.
-import ./house { Spot, Thing, Time, Who, breakfast_time, hour, sunlit_room, supper_time }
+import ./house { Room, Spot, Thing, Time, Who, breakfast_time, hour, sunlit_room, supper_time }
 import ./scenes { Household, Scene }
 import ./talks { Talk }
 
@@ -56,24 +56,50 @@ pub proof fn no_talk_is_repeated(day: Day, talk: Talk, earlier: Size, later: Siz
   if earlier + 1 < later { no_talk_is_repeated(day, talk, earlier, later - 1) }
 }
 
-pub fn Day.household(self) -> Household { @scenes().last()?.after else Household.at_breakfast() }
+pub fn Day.household(self) -> Household {
+  claim result == before_scene(@scenes(), 2 * @naps.size)
+
+  @scenes().last()?.after else Household.at_breakfast()
+}
+
+// The spot is in this room, and is a thing that nobody is using or the knees of somebody sitting.
+spec fn is_free_in(room: Room, spot: Spot, household: Household) -> Bool {
+  match spot {
+    :basket => false
+    :on(thing) => thing.room == room and every who: Who {
+      not (household.person(who).has_begun and household.person(who).plan.needs(thing))
+    }
+    :knees(who) => household.person(who).place == :room(room) and household.person(who).is_seated
+  }
+}
+
+fn free_spots(room: Room, household: Household) -> List<Spot> {
+  claim every spot: Spot { result.has(spot) == is_free_in(room, spot, household) }
+
+  things = Thing.all.filter(thing => {
+    thing.room == room and not Who.all.any(who => household.person(who).has_in_hand(thing))
+  })
+
+  sitters = household.who_is_in(room).filter(who => household.person(who).is_seated)
+  prove every thing: Thing { things.has(thing) == is_free_in(room, :on(thing), household) }
+  prove every who: Who { sitters.has(who) == is_free_in(room, :knees(who), household) }
+  spots = things.map(thing => Spot.on(thing)) + sitters.map(who => Spot.knees(who))
+  prove every at, thing in things { spots[at] == :on(thing) }
+  prove every at, who in sitters { spots[things.size + at] == :knees(who) }
+  prove every thing in things { spots.has(:on(thing)) }
+  prove every who in sitters { spots.has(:knees(who)) }
+  spots
+}
 
 // Where the cat may sleep next: in the sunlit room, where it already is, or in the basket.
 pub fn Day.spots(self) -> List<Spot> {
   claim result.has(:basket) and result.has(@cat())
-
-  household = @household()
-  sun = sunlit_room(@time())
-  var spots = List<Spot>()
-  for thing in Thing.all {
-    is_in_hand = Who.all.any(who => household.person(who).has_in_hand(thing))
-    if thing.room == sun and not is_in_hand { spots.push(:on(thing)) }
+  claim every spot: Spot {
+    result.has(spot)
+      == (spot == :basket or spot == @cat() or is_free_in(sunlit_room(@time()), spot, @household()))
   }
 
-  for who in household.who_is_in(sun) {
-    if household.person(who).is_seated { spots.push(:knees(who)) }
-  }
-
+  var spots = free_spots(sunlit_room(@time()), @household())
   spots.push_unique(@cat())
   spots.push_unique(:basket)
   spots

@@ -33,13 +33,25 @@ pub fn Game.opening(self) -> Page {
 }
 
 pub fn Game.respond(edit self, line: Str) -> Page {
+  // The line is obeyed once, as it was understood, and nothing else is done or said.
+  claim Game.obey.calls.size == 1
+  claim before Game.obey(game, command) {
+    game == old self and commands.parse(line) returned command
+  }
+
+  claim any Game.obey(game, _) returned answer { self == game and result == answer }
+
   @obey(commands.parse(line, @day.spots(), @day.cat()))
 }
 
 fn Game.obey(edit self, command: Command) -> Page {
   // The cat's only power is choosing where to sleep.
   claim match command {
-    :sleep(spot) => @day == old @day or @day.naps == old @day.naps + [spot]
+    :sleep(spot) => if not (old @day).is_over() and (old @day).spots().has(spot) {
+      @day.naps == old @day.naps + [spot]
+    } else {
+      @day == old @day
+    }
     :again => @day.naps.is_empty()
     else => @day == old @day
   }
