@@ -28,4 +28,11 @@ test "what if may name an hour of the day" {
   expect typed(each("what if 6", "what if 0", "what if 2:30")) == :unclear
 }
 
+test "every hour can be named by either clock" {
+  nap = each(0..naps_in_a_day)
+  face = ["8am", "9am", "10am", "11am", "12pm", "1pm", "2pm", "3pm", "4pm", "5pm"][nap]
+  expect typed("what if {face}") == :what_if(nap)
+  expect typed("what if {8 + nap}:00") == :what_if(nap)
+}
+
 expect typed("stay") == :sleep(:basket) and typed("") == :look and typed("QUIT") == :quit

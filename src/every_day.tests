@@ -154,6 +154,29 @@ test "what's said in town agrees with how the day ends" {
   })
 }
 
+test "a talk has its regret just when something has been given up" {
+  set_time_limit(120s)
+  regrets: List<(Talk, Matter, Str)> = [
+    (:offer, :post, "already posted it"),
+    (:park, :cello, "takes an envelope"),
+    (:edie, :cello, "goes white"),
+    (:burden, :room, "has signed for it"),
+  ]
+
+  each_situation(day => {
+    for scene in day.scenes().last_items(2) {
+      for (talk, matter, regret) in regrets {
+        if not scene.talks.has(talk) { continue }
+        var page = Page.new()
+        narration.tell_hour(edit page, day)
+        is_given_up =
+          scene.after.person(matter.owner).has_answered and matter.outcome(day.scenes()) != :saved
+        expect page.prose().contains(regret) == is_given_up
+      }
+    }
+  })
+}
+
 test "nobody answers twice, and a second try goes to just those who missed their first" {
   set_time_limit(120s)
   chances: List<(Who, List<Errand>, Errand)> = [
@@ -204,14 +227,18 @@ test "the player never reads of anyone using what the cat is on" {
   expect seen.keys().filter(((text, thing)) => things_shown_in_use(text).has(thing)) == []
 }
 
-// Those who are named together are in one room, and whoever speaks has a listener there.
+// Those who are named together are in one room, and whoever speaks has a listener there. Those who
+// are said to be alone in a room really are.
 fn is_within_earshot(entry: Entry, scene: Scene) -> Bool {
   people = entry.people()
   is_speech = entry.has_speech() and not entry.is_obstacle()  // Anyone may address the cat.
   if people.size < 2 and not is_speech { return true }
   Room.all.any(room => {
     company = scene.after.who_is_in(room)
-    company.size >= 2 and people.all(who => company.has(who))
+    company.size >= 2
+      and people.all(who => company.has(who))
+      and (not entry.text.contains(" are alone ")
+        or (company == people and entry.text.contains(room.label)))
   })
 }
 
