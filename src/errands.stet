@@ -97,7 +97,12 @@ pub table Errand   | place: Place    | until: Time | next: Errand | is_seated: B
 fn need(thing: Thing, fallback: Errand) -> Need { Need { thing, fallback } }
 
 // Someone who gives an errand up under the cat turns to the first of its fallbacks.
-pub table needs_of(errand: Errand) -> List<Need> {
+pub fn needs_of(errand: Errand) -> [Need] { needs_by_errand[Int(errand)] }
+
+// Every act asks for these, so the lists are made just once.
+const needs_by_errand: List<List<Need>> = Errand.all.map(list_needs)
+
+table list_needs(errand: Errand) -> List<Need> {
   :shopping         => [need(:bag, :larder)]
   :pie              => [need(:recipe_book, :onions)]
   :address          => [need(:letter, :oven)]
