@@ -7,6 +7,11 @@
   get there: Ruth goes to the post office either way, but writes yes instead of no.
 - **Must the cat follow the sunbeam?** Here it may settle only in the sunlit room, but it may always
   sleep on where it is, or go to the basket.
+- **What counts as using a thing?** Here, whatever an errand's sentence shows in use, and three things
+  that go unsaid: Martin's coat for the Plough, Ruth's bag for the last post, and Albert's boots for his
+  late call at Fairlawns. Ruth's and Albert's first trips need neither, so Albert can walk there at 4:00
+  while the cat is on his boots.
+- **Is speaking to the cat talking?** Not here: anyone may address the cat, or a stranger in town.
 
 ## Rules that must always hold
 
@@ -34,4 +39,5 @@
   only in a later half hour. Albert talks to Ruth only after talking to Nell.
 - Ruth, Nell and Albert each give up something when they take their answer to town, unless the right
   conversation came first. Whoever misses their first chance to go has one more, late in the day.
-- `what if` is answered only after supper.
+- `what if` is answered only after supper. Its hour has to be in figures, and am or pm is ignored.
+  With no figure, as in `what if two`, it's about the whole day. The answer says which was taken.

@@ -35,31 +35,70 @@ It reads and prints whole lines, so a day can be piped in:
 
     printf '%s\n' coat newspaper listen quit | tmp/main
 
-## What's proved
+## What's proved, and where each proof stops
 
-These hold of the simulation that the story is told from, for any choice of naps:
+The proofs hold for any choice of naps. Where one stops, a test takes over. Several of those use *the
+walk*, which makes every move in every situation that a player can reach.
 
-- Nobody does an errand that needs a thing while the cat is on it.
-- Whoever has the cat on their knees stays where they are.
-- People keep to their plans unless they find the cat on the thing that they need, in its room, or
-  on their own knees. Until then they act just as if it were in its basket. Whoever finds it on a
-  thing turns to their fallback.
-- Two people have one of the seven conversations only when they share a room, and never repeat it
-  later in the day.
-- The comparison day has your naps up to the hour that you ask about, and the basket after that. Two
-  days are the same for as long as their naps are.
-- No command changes the day, except by adding a nap or starting over.
+**Nobody uses a thing while the cat is on it.**
 
-## What's only tested
+- Proved: nobody does an errand that needs what the cat is on, and an errand whose sentence shows a
+  thing in use is never given that sentence while the cat is on the thing.
+- "Shows in use" goes by the list of telltale words in src/telltales.stet, so a use that's put in
+  quite new words has to be added there.
+- Only tested: that no other line of an hour's page, outside a conversation or an obstacle, shows the
+  cat's thing in use, and three needs that no sentence mentions.
 
-The prose, the commands, the spots on offer, the endings and the comparison's report are only tested,
-as is the table of who needs what. A test walks through every situation that a player can reach. It
-checks that each can be told, that no two people use one thing at once, and that every errand, and
-every fate of the letter, the cello and the suitcase, can come about. Whether a sentence mentions
-only what its errand uses was checked by reading.
+**Plans change only on an obstacle, and nobody moves a sleeping cat.**
+
+- Proved: until people find the cat on a thing that they need, in its room, or have to get up from
+  under it, they act just as if it were in its basket. Whoever finds it on a thing turns to their
+  fallback. Whoever is under it stays where they are, keeps their plan until its time is up, and then
+  turns to its fallback, or moves on if it has none.
+- Proved: an answer is given just by beginning an errand that takes it to town, and is never taken
+  back. Moving on to an errand that has a second try leads to that try just if the answer is still
+  owed. The fate of the letter, the cello and the suitcase each follows from whether there was an
+  answer, whether there was a talk, and whether the answer had gone by then.
+- Only tested: the tables that these rules read. That is, which errands give an answer, which talk
+  saves what, that nobody answers twice, and that everyone who misses a first chance comes to a second.
+
+**People talk only when they share a room.**
+
+- Proved: each of the seven conversations happens just when its two people are alone in a room, it
+  hasn't been had, and any that it waits for has. None is repeated later in the day. The words of a
+  conversation, of small talk and of talk about the weather are only ever fetched for two people who
+  share a room in the half hour that's being told.
+- Only tested: that the printed page agrees, that nobody speaks to an empty room in some other
+  sentence, and that a sentence names the room that its people are really in. The test knows speech by
+  a few verbs, such as "says" and "asks", or by two names in one line.
+
+**The comparison day differs only through the cat's choices.**
+
+- Proved: after supper, `what if` is answered for the day that you played and the hour that the
+  command names, and each hour of either clock stands for the right nap. The day that it's compared
+  with has your naps up to that hour, and the basket after it. Two days are the same for as long as
+  their naps are.
+- Only tested: picking the hour out of what you typed, and what the report says. For the best day and
+  for generated ones, at every hour, the report is checked against really playing the other day.
+
+**The cat's only power is choosing where to sleep.**
+
+- Proved: the spots on offer are exactly the basket, where the cat already is, and, in the sunlit room,
+  the things that nobody is using and the knees of whoever is sitting. Choosing one before supper adds
+  that nap. No other command changes the day, except for starting over.
+
+## What else is only tested, or checked as it runs
+
+The rest of the prose, the understanding of typed lines, the menu, `listen` and the evening's words are
+only tested. The walk also checks that every hour can be told and fits the page, that no two people use
+one thing at once, and that every errand and every fate can come about.
+
+It isn't proved that the game never panics. A few conditions, such as that an evening is told only of a
+finished day, are checked as it runs.
 
 ## The code
 
 In src/, `house`, `errands` and `talks` are the household as tables. `people`, `scenes`, `days` and
-`matters` are the rules. `commands`, `game` and `main` talk to the player, and the rest is the telling.
+`matters` are the rules. `commands`, `game` and `main` talk to the player, and the rest is the telling,
+except for `telltales`, which only serves the checks. The walk is in every_day.tests.
 NOTES.md has the finer rules, and spoilers.
