@@ -1,4 +1,5 @@
 import ./example_days { perfect_day, whole_day }
+import ./house { Spot }
 
 fn what_if(day: Day, first: NapCount) -> Text {
   var page = Page.new()
@@ -31,4 +32,10 @@ test "naps that were in nobody's way make no difference" {
   expect what_if(whole_day([:basket, :on(:recipe_book)]), 0)
     .contains("Nobody would have done anything")
   expect what_if(whole_day([]), 0) == "You did sleep in the basket all day. This is what happened."
+}
+
+test "a suitcase that the cat lay on until supper hasn't been unpacked" {
+  morning: List<Spot> = [:on(:coat), :on(:newspaper), :on(:recipe_book)]
+  day = whole_day(morning + List.filled(4, Spot.basket) + List.filled(3, Spot.on(:suitcase)))
+  expect what_if(day, 0).contains("Albert's suitcase staying leaving")
 }

@@ -29,3 +29,9 @@ test "plans stop at supper" {
   prose = plans(List.filled(9, Spot.basket))
   expect prose.contains("5:30") and not prose.contains("6:00")
 }
+
+test "Martin doesn't plan to fake his homecoming once he has owned up" {
+  naps: List<Spot> = [:on(:coat), :basket, :basket, :on(:letter), :on(:typewriter)]
+  expect begun_with(naps).household().said.has(:job)
+  expect not plans(naps).contains("so as to come home")
+}

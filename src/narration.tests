@@ -51,3 +51,12 @@ test "Nell can't play the sarabande while the cat is on the cello, or on the mus
   expect prose.contains("1:00 Nell means to play the sarabande, and comes for the")
   expect not prose.contains("Nell plays")
 }
+
+test "a cat that stays in the basket at eight doesn't get into it" {
+  expect told([:basket]).starts_with("You remain in the basket.")
+}
+
+test "Albert, held in the kitchen until five, doesn't return to a landing that he never came to" {
+  prose = told([Spot.basket, :basket] + List.filled(7, Spot.knees(:albert)) + [Spot.basket])
+  expect prose.contains("his best suit") and not prose.contains("returns to the landing")
+}
