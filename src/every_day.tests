@@ -1,9 +1,9 @@
-// Walks through every situation that a player can bring about, and checks the story in each.
+// Checks the story in every situation that a player can bring about.
 import ./comparison
-import ./days { Day, naps_in_a_day }
+import ./days { Day }
 import ./errand_words { doing_line }
 import ./errands { Errand, needs_of }
-import ./evening { supper_of, tell_evening }
+import ./evening { tell_evening }
 import ./forecast
 import ./house { Room, Thing, Who }
 import ./matters { Matter, Outcome }
@@ -14,41 +14,7 @@ import ./reader { Entry, entries }
 import ./scenes { Scene }
 import ./talks { Talk }
 import ./telltales { things_shown_in_use }
-
-// Days with the same key go on in the same way, so it's enough to follow one of them.
-fn situation(day: Day) -> Text {
-  lived = day.scenes()
-  household = day.household()
-  people = Who.all.map(who => {
-    person = household.person(who)
-    (person.plan, person.has_begun, person.place, person.is_seated, person.has_answered)
-  })
-
-  said = Talk.all.filter(talk => household.said.has(talk))
-  outcomes = Matter.all.map(matter => matter.outcome(lived))
-  "{day.cat()} {people} {said} {outcomes} {supper_of(lived)}"
-}
-
-fn each_situation(visit: fn(Day)) {
-  var days: List<Day> = [Day.new()]
-  for _ in 0..naps_in_a_day {
-    var seen = Set<Text>(), later = List<Day>()
-    for day in days {
-      for spot in day.spots() {
-        var next = copy day
-        expect next.sleep(spot)
-        visit(next)
-        key = situation(next)
-        if not seen.has(key) {
-          seen.add(key)
-          later.push(next)
-        }
-      }
-    }
-
-    days = later
-  }
-}
+import ./walk { each_situation }
 
 fn things_in_use(scene: Scene) -> List<Thing> {
   scene.acts

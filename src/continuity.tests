@@ -1,0 +1,99 @@
+// Checks that what the player is told agrees with what came earlier in the same day.
+import ./cat_words { settling_line }
+import ./comparison
+import ./errand_words { doing_line }
+import ./evening
+import ./forecast
+import ./house { Room, Who }
+import ./narration
+import ./page { Page }
+import ./talks { Talk }
+import ./walk { each_route, each_situation }
+
+test "the cat is told of as settling just when it has moved" {
+  set_time_limit(120s)
+  each_situation(day => {
+    var page = Page.new()
+    narration.tell_hour(edit page, day)
+    earlier = day.naps.get(day.naps.size - 2) else :basket
+    expect page.prose().starts_with(settling_line(day.cat())) == (day.cat() != earlier)
+  })
+}
+
+fn is_a_return(line: Str, room: Room) -> Bool {
+  ["returns to", "back to", "back in", "back on"].any(verb => line.contains("{verb} {room.label}"))
+}
+
+test "nobody goes back to a room that they haven't been in" {
+  set_time_limit(120s)
+  who = each(Who.all)
+  each_route(who, day => {
+    lived = day.scenes()
+    for at in lived.size - 2..lived.size {
+      act = lived[at].acts[Int(who)]
+      line = doing_line(act, lived[at].said_before()) else continue
+      if act.person.place is :room(room) and is_a_return(line, room) {
+        expect lived[..at].any(scene => scene.after.who_is_in(room).has(who))
+      }
+    }
+  })
+}
+
+// Words that show a secret being kept or a sacrifice being made, and the talk that ends it.
+const pretences: List<(Talk, List<Str>)> = [
+  (:job, ["for the office", "come home", "coming home", "as quietly", "very low", "five office"]),
+  (:offer, ["can't be spared"]),
+  (:park, ["weeks of groceries", "takes down", "one last time", "accepts his offer"]),
+  (:edie, ["won't hear"]),
+  (:burden, ["fully packed", "takes the room"]),
+]
+
+test "nobody keeps up a pretence, or plans to, after the talk that ends it" {
+  set_time_limit(120s)
+  each_situation(day => {
+    lived = day.scenes()
+    var hour = Page.new(), plans = Page.new()
+    narration.tell_hour(edit hour, day)
+    if not day.is_over() { forecast.tell_plans(edit plans, day) }
+    expect stale_pretences(hour, lived[lived.size - 2].said_before()) == []
+    expect stale_pretences(plans, day.household().said) == []
+  })
+}
+
+fn stale_pretences(page: Page, said: [Talk]) -> List<Str> {
+  prose = page.prose()
+  pretences
+    .filter(((talk, _)) => said.has(talk))
+    .flat_map(((_, phrases)) => phrases.filter(phrase => prose.contains(phrase)))
+}
+
+// What the evening or the report's "As it was" may say, and what has to have been told for it.
+const grounds: List<(Str, Str)> = [
+  ("You are given the skin", "goes out for fish"),
+  ("Somebody else will count the limpets", "can't be spared"),
+  ("Ruth's letter no", "can't be spared"),
+  ("Ruth is going to Skerra", "YES"),
+  ("hidden nine hundred pounds", "accepts his offer"),
+  ("Nell's cello sold", "accepts his offer"),
+  ("Nell has a new A string", "fit a new A string"),
+  ("Albert has signed", "takes the room"),
+  ("Albert's suitcase leaving", "takes the room"),
+  ("Albert's suitcase unpacked", "and then everything else"),
+]
+
+test "the day is summed up only by things that were done in it" {
+  set_time_limit(120s)
+  each_situation(day => {
+    if not day.is_over() { return }
+    var page = Page.new()
+    evening.tell_evening(edit page, day)
+    comparison.tell_what_if(edit page, day, 0)
+    summary = page.prose()
+    done = day.scenes()
+      .flat_map(scene => scene.acts.filter_map(act => doing_line(act, scene.said_before())))
+      .join(" ")
+
+    expect grounds.filter(((said, ground)) => summary.contains(said) and not done.contains(ground))
+      == []
+  })
+}
