@@ -118,5 +118,5 @@ table verdict(matter: Matter, outcome: Outcome) -> Str {
   :room  | :given_up       => "leaving"
   :room  | :told_too_late  => "leaving, under protest"
   :room  | :put_off        => "still packed"
-  :room  | :told or :saved => "unpacked"
+  :room  | :told or :saved => "staying"
 }

@@ -24,7 +24,7 @@ test "the cat can prevent a conversation, too" {
 test "a comparison from later on keeps what had already happened" {
   prose = what_if(perfect_day(), 5)
   expect prose.starts_with("Suppose that you had slept in the basket from 1:00 on.")
-  expect prose.contains("Albert's suitcase unpacked unpacked Conversations")
+  expect prose.contains("Albert's suitcase staying staying Conversations")
   expect not prose.contains("park benches")
 }
 

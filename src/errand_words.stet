@@ -122,7 +122,7 @@ fn usual_words(errand: Errand) -> Words {
       "Martin sits in the parlour with the cricket turned very low. Others are also losing.",
     )
     :library => words(
-      "go out, so as to come home",
+      "go out for the afternoon",
       "Martin goes out in his coat, so as to be seen coming home in it.",
     )
     :changing => words(
@@ -259,8 +259,10 @@ fn usual_words(errand: Errand) -> Words {
     )
     :fire =>
       words("light the fire", "Albert lights the parlour fire. Somebody has finally had an idea.")
-    :suit_again =>
-      words("try the suitcase again", "Albert returns to the landing, and gets at his best suit.")
+    :suit_again => words(
+      "try the suitcase again",
+      "On the landing, Albert puts on his best suit, and hunts through the suitcase for a tie.",
+    )
 
     :supper => words("come to supper", "It is time for supper.")
   }

@@ -25,7 +25,7 @@ pub fn tell_hour(edit page: Page, day: Day) {
 }
 
 fn nap_line(scene: Scene, previous: read Scene?) -> Text {
-  if previous?.cat != scene.cat { return settling_line(scene.cat) }
+  if (previous?.cat else :basket) != scene.cat { return settling_line(scene.cat) }
   if scene.cat == :basket {
     return "You remain in the basket. Events are left to themselves."
   }

@@ -70,8 +70,8 @@ const verdicts: List<(Str, Str, Str)> = [
   ("Albert's suitcase", "leaving on Sunday", "leaving"),
   ("Albert's suitcase", "small print", "leaving, under protest"),
   ("Albert's suitcase", "is still packed", "still packed"),
-  ("Albert's suitcase", "confiscated", "unpacked"),
-  ("Albert's suitcase", "staying with the family", "unpacked"),
+  ("Albert's suitcase", "confiscated", "staying"),
+  ("Albert's suitcase", "staying with the family", "staying"),
   ("Supper", "is fish pie", "fish pie"),
   ("Supper", "with the fish in it", "fish soup"),
   ("Supper", "is turnip pie", "turnip pie"),
