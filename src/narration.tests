@@ -60,3 +60,16 @@ test "Albert, held in the kitchen until five, doesn't return to a landing that h
   prose = told([Spot.basket, :basket] + List.filled(7, Spot.knees(:albert)) + [Spot.basket])
   expect prose.contains("his best suit") and not prose.contains("returns to the landing")
 }
+
+test "Albert can't go to the shed or to Fairlawns while the cat is on his boots" {
+  (hours, aim) = each(
+    (3, "10:30 Albert means to wash flowerpots"),
+    (9, "4:00 Albert means to call at Fairlawns"),
+  )
+  expect told(List.filled(hours, Spot.on(:boots))).contains("{aim}, and comes for the boots.")
+}
+
+test "Ruth can't go to the post office while the cat is in her bag" {
+  expect told(List.filled(5, Spot.on(:bag)))
+    .contains("12:00 Ruth means to post her answer, and comes for the shopping bag.")
+}
