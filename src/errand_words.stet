@@ -5,7 +5,7 @@ import ./house { Room, Thing }
 import ./people { Act }
 import ./scenes { Scene }
 import ./talks { Talk }
-import ./telltales { things_shown_in_use }
+import ./telltales { things_used }
 
 // `aim` completes "Ruth means to", and `line` is told when the errand begins.
 data Words { aim: Str, line: Str }
@@ -25,7 +25,7 @@ pub fn doing_line(act: Act, said: [Talk]) -> Str? {
 }
 
 // The player never reads of a thing being used while the cat is on it. This goes by the words of
-// the lines, so it's false if a need is left out of the errands' table.
+// the lines and where they're set, so it's false if a need is left out of the errands' table.
 pub proof fn no_line_uses_what_the_cat_is_on(scene: Scene, said: [Talk], thing: Thing) {
   require scene.cat == :on(thing)
   claim every act in scene.acts {
@@ -33,8 +33,9 @@ pub proof fn no_line_uses_what_the_cat_is_on(scene: Scene, said: [Talk], thing: 
   }
 }
 
-const uses_shown: List<(Errand, Thing)> = every_line()
-  .flat_map(((errand, line)) => { things_shown_in_use(line).map(thing => (errand, thing)) })
+const uses_shown: List<(Errand, Thing)> = every_line().flat_map(((errand, line)) => {
+  things_used(line, errand.place).map(thing => (errand, thing))
+})
 
 fn every_line() -> List<(Errand, Str)> {
   var lines = List<(Errand, Str)>()
@@ -318,12 +319,9 @@ test "Ruth's answer depends on whether she has told Martin of the offer" {
   expect errand_line(:post, [:bench, :job, :offer]).contains("YES")
 }
 
-test "a line shows all that its errand needs and no more, but for three things taken to town" {
-  unsaid: List<(Errand, Thing)> = [(:last_post, :bag), (:pub, :coat), (:fairlawns_late, :boots)]
+test "an errand needs all that its line uses, and no more" {
   (errand, line) = each(every_line())
-  shown = things_shown_in_use(line)
-  expect Thing.all.filter(thing => errand.needs(thing))
-    == Thing.all.filter(thing => shown.has(thing) or unsaid.has((errand, thing)))
+  expect Thing.all.filter(thing => errand.needs(thing)) == things_used(line, errand.place)
 }
 
 test "the errands that give an answer are those whose lines say so" {

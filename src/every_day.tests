@@ -163,6 +163,18 @@ test "nobody answers twice, and a second try goes to just those who missed their
   })
 }
 
+test "an errand's line names whoever does it, and nobody else" {
+  set_time_limit(120s)
+  each_situation(day => {
+    for scene in day.scenes().last_items(2) {
+      for act in scene.acts {
+        line = doing_line(act, scene.said_before()) else continue
+        expect Who.all.filter(who => line.contains(who.label)) == [act.person.who]
+      }
+    }
+  })
+}
+
 // Visits all that the player can be told during the day, with the scene at the time in its margin.
 fn each_entry(visit: fn(Entry, Scene)) {
   each_situation(day => {
