@@ -7,10 +7,6 @@
   get there: Ruth goes to the post office either way, but writes yes instead of no.
 - **Must the cat follow the sunbeam?** Here it may settle only in the sunlit room, but it may always
   sleep on where it is, or go to the basket.
-- **What counts as using a thing?** Here, whatever an errand's sentence shows in use, and three things
-  that go unsaid: Martin's coat for the Plough, Ruth's bag for the last post, and Albert's boots for his
-  late call at Fairlawns. Ruth's and Albert's first trips need neither, so Albert can walk there at 4:00
-  while the cat is on his boots.
 - **Is speaking to the cat talking?** Not here: anyone may address the cat, or a stranger in town.
 
 ## Rules that must always hold
@@ -32,6 +28,8 @@
   the cat has left.
 - Someone under the cat waits until their errand's time is up, and then gives it up for its first
   fallback, or for their next errand if it has none.
+- Whether or not a sentence says so, Ruth needs her bag for every trip to town, Martin his coat (unless
+  he's in the mackintosh), and Albert his boots, which he needs for the shed too.
 - Nell's sarabande needs both the sheet music and the cello, and she has a fallback for each.
 - A conversation needs its two people alone. Town isn't a room, and someone who only picks a thing up
   on their way out doesn't count as being in the room.

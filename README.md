@@ -42,12 +42,13 @@ walk*, which makes every move in every situation that a player can reach.
 
 **Nobody uses a thing while the cat is on it.**
 
-- Proved: nobody does an errand that needs what the cat is on, and an errand whose sentence shows a
-  thing in use is never given that sentence while the cat is on the thing.
-- "Shows in use" goes by the list of telltale words in src/telltales.stet, so a use that's put in
-  quite new words has to be added there.
-- Only tested: that no other line of an hour's page, outside a conversation or an obstacle, shows the
-  cat's thing in use, and three needs that no sentence mentions.
+- Proved: nobody does an errand that needs what the cat is on, and an errand whose sentence uses a
+  thing is never given that sentence while the cat is on the thing. That includes the boots, bag or
+  coat that the person it names takes out of doors, mentioned or not.
+- "Uses" goes by the two tables in src/telltales.stet, so a use that's put in quite new words has to be
+  added there.
+- Only tested: that each sentence names the right person, and that no other line of an hour's page,
+  outside a conversation or an obstacle, shows the cat's thing in use.
 
 **Plans change only on an obstacle, and nobody moves a sleeping cat.**
 

@@ -103,7 +103,7 @@ fn usual_words(errand: Errand) -> Words {
     )
     :address_again => words(
       "try the letter again",
-      "Ruth goes back to the study, and addresses the envelope at last.",
+      "Ruth goes back to the study, and checks her envelope against the letter, twice.",
     )
     :last_post => words(
       "catch the last post",
@@ -256,7 +256,7 @@ fn usual_words(errand: Errand) -> Words {
     )
     :tea => words(
       "have some tea",
-      "Albert can't call anywhere in these trousers. He sits down in the kitchen with a pot of tea.",
+      "Albert can't call anywhere dressed like this. He sits down in the kitchen with a pot of tea.",
     )
     :fire =>
       words("light the fire", "Albert lights the parlour fire. Somebody has finally had an idea.")

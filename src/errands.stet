@@ -106,6 +106,7 @@ table list_needs(errand: Errand) -> List<Need> {
   :shopping         => [need(:bag, :larder)]
   :pie              => [need(:recipe_book, :onions)]
   :address          => [need(:letter, :oven)]
+  :post             => [need(:bag, :oven)]
   :folding          => [need(:laundry, :darning)]
   :milk             => [need(:bag, :tinned_milk)]
   :address_again    => [need(:letter, :gravy)]
@@ -128,9 +129,11 @@ table list_needs(errand: Errand) -> List<Need> {
   :harbottles_late  => [need(:cello, :sink)]
   :seedlings        => [need(:boots, :clock)]
   :crossword        => [need(:newspaper, :old_papers)]
+  :pots             => [need(:boots, :lunch)]
   :lunch            => [need(:bread_bin, :biscuits)]
   :sky              => [need(:jigsaw, :dishes)]
   :suit             => [need(:suitcase, :tea)]
+  :fairlawns        => [need(:boots, :tea)]
   :lock_up          => [need(:boots, :fire)]
   :suit_again       => [need(:suitcase, :fire)]
   :fairlawns_late   => [need(:boots, :supper)]

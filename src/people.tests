@@ -57,7 +57,15 @@ test "someone who's held past an errand with no fallback moves on, to a second t
 }
 
 test "someone who's held when they meant to take their answer to town still owes it" {
-  done = acts(:albert, basket_until(16) + [:knees(:albert), :knees(:albert), :basket, :basket])
-  expect done[16..].map(act => (act.errand, act.person.has_answered))
-    == [(:fairlawns, false), (:fairlawns, false), (:suit_again, false), (:fairlawns_late, true)]
+  done = acts(
+    :albert,
+    basket_until(16) + List.filled(2, Spot.knees(:albert)) + List.filled(3, Spot.basket),
+  )
+  expect done[16..].map(act => (act.errand, act.person.has_answered)) == [
+    (:fairlawns, false),
+    (:fairlawns, false),
+    (:tea, false),
+    (:suit_again, false),
+    (:fairlawns_late, true),
+  ]
 }
