@@ -36,3 +36,25 @@ test "every hour can be named by either clock" {
 }
 
 expect typed("stay") == :sleep(:basket) and typed("") == :look and typed("QUIT") == :quit
+
+test "a question that can't be answered isn't taken for one that can" {
+  asked = each(
+    "9pm",
+    "2 am",
+    "2.30",
+    "half past 2",
+    "10 to 2",
+    "-1",
+    "until 2",
+    "up to 2",
+    "for 2 hours",
+    "all afternoon",
+    "I had slept on the coat",
+    "I hadn't slept in the basket",
+  )
+  expect typed("what if {asked}") == :unclear
+}
+
+test "an hour that's written out isn't taken for the whole day" {
+  expect typed("what if two") == :what_if(6) and typed("what if noon") == :what_if(4)
+}
