@@ -58,3 +58,47 @@ test "a question that can't be answered isn't taken for one that can" {
 test "an hour that's written out isn't taken for the whole day" {
   expect typed("what if two") == :what_if(6) and typed("what if noon") == :what_if(4)
 }
+
+// Ways to write this time of day, none of which could mean any other.
+fn spellings(hours: Int, minutes: Int) -> List<Text> {
+  face = if hours % 12 == 0 { 12 } else { hours % 12 }
+  name = "one two three four five six seven eight nine ten eleven twelve".words().list()[face - 1]
+  past = minutes.zero_pad(2)
+  var times: List<Text> = ["{face}:{past}", "{face}.{past}"]
+  if minutes == 0 {
+    times.extend(["{face}", "{name}", "{face} o'clock", "({name} o'clock)"])
+  }
+
+  halves: List<Str> = if hours < 12 {
+    [" am", " a.m.", " in the morning"]
+  } else {
+    [" PM", " p.m.", " in the afternoon"]
+  }
+
+  var all = times.flat_map(time => halves.map(half => time + half))
+  all.push("{face}:{past}{halves[0].trim()}")
+  if hours > 12 { all.extend(["{hours}:{past}", "{hours}.{past}"]) }
+  all
+}
+
+test "a time is answered for just if a nap begins then, however it's written" {
+  hours = each(0..24)
+  minutes = each(0, 2, 30)
+  expected: Command = if 8 <= hours <= 17 and minutes == 0 { :what_if(hours - 8) } else { :unclear }
+  time = each(spellings(hours, minutes))
+  expect typed("what if {time}") == expected
+  expect typed("What if I'd gone to the basket at {time}?") == expected
+  expect typed("what would have happened had you slept in your basket from {time} on") == expected
+}
+
+test "a question about any other spot is never answered for the basket" {
+  spot = each(every_spot())
+  expect typed("what if I had slept on {spot_label(spot)}{each("", " from 8")}")
+    == if spot == :basket { :what_if(0) } else { :unclear }
+}
+
+test "no unknown word in a question is passed over" (number: u16) {
+  var words: List<Text> = ["I", "had", "slept", "in", "the", "basket", "from", "2", "pm"]
+  words.insert(each(0..=9), "x{number}")
+  expect typed("what if {words.join(" ")}") == :unclear
+}
