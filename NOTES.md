@@ -37,5 +37,6 @@
   only in a later half hour. Albert talks to Ruth only after talking to Nell.
 - Ruth, Nell and Albert each give up something when they take their answer to town, unless the right
   conversation came first. Whoever misses their first chance to go has one more, late in the day.
-- `what if` is answered only after supper. Its hour has to be in figures, and am or pm is ignored.
-  With no figure, as in `what if two`, it's about the whole day. The answer says which was taken.
+- `what if` is answered only after supper, for the basket, all day or from an hour when a nap begins.
+  The hour may be in figures or words. A question about anything else, such as `9pm`, `2.30` or the
+  coat, or with a word that the game doesn't know, is ignored like any other unclear line.

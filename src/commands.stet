@@ -31,24 +31,71 @@ pub fn parse(line: Str, menu: [Spot], current: Spot) -> Command {
   }
 }
 
-// The question may name an hour, as in "what if from 2", "2pm" or "14:00".
+// What a question about the basket may say besides its hour. "to", "for" and "one" are idle only in
+// these phrases, since "up to 2", "for 2" and "from one" mean something.
+const idle_phrases: List<Str> = [
+  "to the", "to my", "to your", "to basket", "to sleep", "one had", "one d", "one slept", "o clock",
+  "for the",
+]
+
+const idle_words: List<Text> = words_of("""
+  what if would have happened happen i you we it cat had d was were been
+  slept sleep napped nap lain lay stayed stay gone went go got spent curled up back
+  in into the my your its basket instead just only all whole entire rest of day
+  from at after since starting on onward onwards oclock
+  """)
+
+const hour_words: List<Text> =
+  words_of("one two three four five six seven eight nine ten eleven twelve")
+
+type Half = am | pm
+
+const half_endings: List<(Str, Half)> = [
+  ("am", :am),
+  ("a m", :am),
+  ("morning", :am),
+  ("pm", :pm),
+  ("p m", :pm),
+  ("afternoon", :pm),
+]
+
+// All that isn't idle has to name an hour, so that no other question gets this one's answer.
 fn what_if(words: [Text]) -> Command {
-  word = words.first_where(word => word[0].is_digit()) else return :what_if(0)
-  named = word.trim_suffix("am").trim_suffix("pm").trim_suffix(":00").to_int() else return :unclear
-  :what_if(nap_at(named) else return :unclear)
+  var question = " {words.join(" ")} "
+  for phrase in idle_phrases { question = question.replace(" {phrase} ", " ") }
+  time = words_of(question).filter(word => not idle_words.has(word)).join(" ")
+  if time == "" { return :what_if(0) }
+  :what_if(nap_named(time) else return :unclear)
 }
 
-fn nap_at(named: Int) -> NapCount? {
-  // The naps begin on the hours from eight to five, by either clock.
+// Reads a time such as "two", "2pm" or "14:00".
+fn nap_named(time: Str) -> NapCount? {
+  for (ending, half) in half_endings {
+    if time.strip_suffix(ending) is some(rest) { return nap_at(try hour_named(rest.trim()), half) }
+  }
+
+  nap_at(try hour_named(time), none)
+}
+
+fn hour_named(text: Str) -> Int? {
+  if text is "noon" | "12 noon" | "midday" { return 12 }
+  if hour_words.find_where(word => word == text) is some(at) { return at + 1 }
+  text.trim_suffix(":00").trim_suffix(" 00").to_int()  // "2.00" has been split at its point.
+}
+
+fn nap_at(named: Int, half: Half?) -> NapCount? {
+  // The naps begin on the hours from eight in the morning to five, by either clock.
   claim match named {
-    1..=5 => result == named + 4
-    8..=17 => result == named - 8
+    8..=11 if half != :pm => result == named - 8
+    12..=17 if half != :am => result == named - 8
+    1..=5 if half != :am => result == named + 4
     else => result is none
   }
 
   for nap in 0..naps_in_a_day {
     time = time_of_nap(nap)
-    if named == o_clock(time) or named == time / hour { return nap }
+    wrong_half: Half = if time < 12 * hour { :pm } else { :am }
+    if half != wrong_half and (named == o_clock(time) or named == time / hour) { return nap }
   }
 
   none
@@ -57,7 +104,7 @@ fn nap_at(named: Int) -> NapCount? {
 // Splits at spaces and punctuation. A minus sign stays, so that -1 isn't taken for 1.
 fn words_of(text: Str) -> List<Text> {
   plain = text.replace("’", "'").lower_ascii()
-  plain.split_in(ascii_set(" \t\r.,!?'\"")).filter(word => word != "").map(word => copy word)
+  plain.split_in(ascii_set(" \t\r\n.,!?()'\"")).filter(word => word != "").map(word => copy word)
 }
 
 fn spot_named(typed: [Text], menu: [Spot]) -> Spot? {

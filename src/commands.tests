@@ -55,6 +55,16 @@ test "a question that can't be answered isn't taken for one that can" {
   expect typed("what if {asked}") == :unclear
 }
 
+test "the question can be put in ordinary words" {
+  whole_day = each(
+    "I'd just stayed in my basket all day instead",
+    "one had slept in the basket",
+    "the cat had curled up in its basket for the whole day",
+  )
+  expect typed("what if {whole_day}") == :what_if(0)
+  expect typed("what if I went back to the basket at one for the rest of the day") == :what_if(5)
+}
+
 test "an hour that's written out isn't taken for the whole day" {
   expect typed("what if two") == :what_if(6) and typed("what if noon") == :what_if(4)
 }
