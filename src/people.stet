@@ -11,7 +11,7 @@ pub type Person {
   pub readonly is_seated: Bool = false,
   pub readonly has_answered: Bool = false,
 }
-  claim if @has_begun { @place == @plan.place }
+  claim if @has_begun { @place == @plan.place and @is_seated == @plan.is_seated }
   claim if @has_begun and @plan.gives_answer() { @has_answered }
 
 pub type Deed =
@@ -43,6 +43,7 @@ spec fn Person.has_moved_on_from(self, errand: Errand) -> Bool {
 
 pub fn Person.at_breakfast(who: Who) -> Person {
   claim result.plan == first_errand(who) and not result.has_begun and not result.has_answered
+  claim result.place == :room(:kitchen) and not result.is_seated
 
   Person { who, plan: first_errand(who), place: :room(:kitchen) }
 }
@@ -62,7 +63,14 @@ pub fn Person.act(self, now: Time, cat: Spot) -> Act {
   claim if cat is :on(thing) { not result.uses(thing) }
 
   // Nobody moves a sleeping cat.
-  claim if cat == :knees(@who) { result.person.place == @place }
+  claim if cat == :knees(@who) {
+    result.person.place == @place and result.person.is_seated == @is_seated
+  }
+
+  // They sit just if their errand is done sitting, and stand to look at the cat.
+  claim if result.deed != :is_held {
+    result.person.is_seated == (result.deed is :begins | :carries_on and @plan.is_seated)
+  }
 
   // An obstacle is real, and is discovered in person.
   claim if result.deed is :finds_cat(thing) {
