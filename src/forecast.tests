@@ -1,4 +1,7 @@
 import ./example_days { begun_with }
+import ./page { clock_text }
+import ./reader { entries }
+import ./walk { each_situation }
 
 fn plans(naps: List<Spot>) -> Text {
   var page = Page.new()
@@ -34,4 +37,26 @@ test "Martin doesn't plan to fake his homecoming once he has owned up" {
   naps: List<Spot> = [:on(:coat), :basket, :basket, :on(:letter), :on(:typewriter)]
   expect begun_with(naps).household().said.has(:job)
   expect not plans(naps).contains("so as to come home")
+}
+
+test "the plans are always what people go on to do if the cat keeps out of it" {
+  set_time_limit(120s)
+  each_situation(day => {
+    if day.is_over() { return }
+    var page = Page.new(), later = copy day
+    tell_plans(edit page, day)
+    while later.sleep(:basket) {}
+    coming = copy later.scenes()[2 * day.naps.size..].first_items(3)
+    heard = entries(page)
+    expect heard.size == Who.all.size * coming.size
+    for at, entry in heard {
+      scene = coming[at % coming.size]
+      act = scene.acts[at / coming.size]
+      place = if act.person.place is :room(room) { room.within() } else { "in town" }
+      expect entry.clock == clock_text(scene.time)
+      expect entry.text.starts_with(
+        if act.deed == :begins { "{aim_of(act.errand)} ({place})" } else { "stay {place}" }
+      )
+    }
+  })
 }

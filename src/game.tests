@@ -1,3 +1,6 @@
+import ./house { Who }
+import ./walk { each_situation }
+
 // What the game says to the last of these lines.
 fn reply(lines: List<Text>) -> Text {
   var game = Game.new(), prose = ""
@@ -50,4 +53,37 @@ test "the day can be started over" {
 
 test "any line gets an answer" (naps: u8, line: Text) {
   expect reply(baskets(Int(naps) % 11) + [line]) != ""
+}
+
+test "each row of every menu says what typing its number does, and who will mind" {
+  set_time_limit(120s)
+  each_situation(day => {
+    if day.is_over() { return }
+    var game = Game { day }
+    rows = game.respond("look").lines.filter(line => line.starts_with("  "))
+    expect rows.size == day.spots().size
+    for row in rows {
+      (number, some(offer)) = row.trim().cut_text("  ") else panic("a row has a number")
+      game = Game { day }
+      _ = game.respond(number)
+      expect game.day.naps.size == day.naps.size + 1
+      note = offer.strip_prefix(spot_label(game.day.cat())) else panic("the row names its spot")
+      expect note.contains("(stay)") == (game.day.cat() == day.cat())
+      acts = game.day.scenes()
+        .last_items(2)
+        .flat_map(scene => scene.acts.filter(act => act.deed.is_obstacle()))
+      expect Who.all.filter(who => note.contains(who.label))
+        == Who.all.filter(who => acts.any(act => act.person.who == who))
+    }
+  })
+}
+
+test "the cat can stay wherever it is" {
+  set_time_limit(120s)
+  each_situation(day => {
+    if day.is_over() { return }
+    var game = Game { day }
+    _ = game.respond("stay")
+    expect game.day.naps == day.naps + [day.naps[day.naps.size - 1]]
+  })
 }
