@@ -28,6 +28,7 @@ test "the sun moves on from a cat that stays put" {
   expect whole_day([]).hours_of_sun() == 0
   expect perfect_day().hours_of_sun() == 10
   expect whole_day(List.filled(10, Spot.on(:coat))).hours_of_sun() == 2
+  expect whole_day([Spot.basket, :basket] + List.filled(8, Spot.knees(:albert))).hours_of_sun() == 1
 }
 
 test "the comparison day is one that could have been played" (picks: [u8; 10], first: NapCount) {

@@ -86,7 +86,8 @@ pub fn quiet_line(a: Who, b: Who, said: [Talk]) -> Str {
   match theirs.first_where(talk => not said.has(talk)) {
     some(:job) => "Ruth asks how things are at the office. \"Oh, you know,\" says Martin. He would have to hear it from a man who'd been through it, first."
     some(:burden) => "\"Ruth,\" says Albert, and then, \"it looks like rain.\" He won't say it until somebody younger makes him."
-    else => afterglow(theirs[0])
+    some(_) => panic("no other talk keeps two people waiting when they're alone")
+    none => afterglow(theirs[0])
   }
 }
 

@@ -1,4 +1,5 @@
 import ./example_days { perfect_day, whole_day }
+import ./walk { each_situation }
 
 fn evening(day: Day) -> Text {
   var page = Page.new()
@@ -22,4 +23,26 @@ test "supper depends on the shopping bag and the recipe book" {
   expect supper_of(whole_day([:basket, :basket, :on(:recipe_book)]).scenes()) == :chowder
   expect supper_of(whole_day([:on(:bag)]).scenes()) == :turnip_pie
   expect supper_of(whole_day([:on(:bag), :basket, :on(:recipe_book)]).scenes()) == :onion_soup
+}
+
+test "the ending is happy just when all three have talked, and nothing has been given up" {
+  set_time_limit(120s)
+  each_situation(day => {
+    if not day.is_over() { return }
+    prose = evening(day)
+    said = day.household().said
+    has_regret = ["said no", "Harbottle's window", "has signed"].any(words => prose.contains(words))
+    expect prose.contains("Everybody talks at once")
+      == (said.has(:offer) and said.has(:park) and said.has(:burden) and not has_regret)
+  })
+}
+
+test "Martin is kicked just when he lies in front of somebody who has told him that they know" {
+  set_time_limit(120s)
+  each_situation(day => {
+    if not day.is_over() { return }
+    said = day.household().said
+    expect evening(day).contains("kicked under the table")
+      == (not said.has(:job) and said.any(talk => talk.involves(:martin)))
+  })
 }

@@ -1,4 +1,5 @@
 // Checks the story in every situation that a player can bring about.
+import ./cat_words { refusal_line }
 import ./comparison
 import ./days { Day }
 import ./errand_words { doing_line }
@@ -228,4 +229,27 @@ test "the player never reads of anyone talking to somebody who isn't there" {
   })
 
   expect unheard.keys() == []
+}
+
+test "a hint is given only while it's true" {
+  set_time_limit(120s)
+  each_entry((entry, scene) => {
+    said = scene.after.said
+    if entry.text.contains("a man who'd been through it") { expect not said.has(:bench) }
+    if entry.text.contains("until somebody younger") { expect not said.has(:edie) }
+    if entry.text.cut_text(" have something to say") is (pair, some(_)) {
+      expect Talk.all.any(
+        talk => talk.is_ready(said) and pair == "{talk.first.label} and {talk.second.label}"
+      )
+    }
+  })
+}
+
+test "whoever comes for a thing finds the cat on that thing" {
+  set_time_limit(120s)
+  each_entry((entry, scene) => {
+    if entry.text.cut_text(", and comes for ") is (_, some(found)) {
+      expect scene.cat is :on(thing) and found == "{thing.label}. {refusal_line(thing)}"
+    }
+  })
 }
