@@ -7,6 +7,8 @@
   get there: Ruth goes to the post office either way, but writes yes instead of no.
 - **Must the cat follow the sunbeam?** Here it may settle only in the sunlit room, but it may always
   sleep on where it is, or go to the basket.
+- **Should `what if` list what's only done at another time?** Here it lists the errands and
+  conversations that your day never had, so one that merely comes earlier or later goes unmentioned.
 - **Is speaking to the cat talking?** Not here: anyone may address the cat, or a stranger in town.
 
 ## Rules that must always hold

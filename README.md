@@ -38,7 +38,8 @@ It reads and prints whole lines, so a day can be piped in:
 ## What's proved, and where each proof stops
 
 The proofs hold for any choice of naps. Where one stops, a test takes over. Several of those use *the
-walk*, which makes every move in every situation that a player can reach.
+walk*, which makes every move in every situation that a player can reach. Where several days lead to
+one situation, it follows just one of them.
 
 **Nobody uses a thing while the cat is on it.**
 
@@ -76,23 +77,29 @@ walk*, which makes every move in every situation that a player can reach.
 **The comparison day differs only through the cat's choices.**
 
 - Proved: after supper, `what if` is answered for the day that you played and the hour that the
-  command names, and each hour of either clock stands for the right nap. The day that it's compared
-  with has your naps up to that hour, and the basket after it. Two days are the same for as long as
-  their naps are.
-- Only tested: picking the hour out of what you typed, and what the report says. For the best day and
-  for generated ones, at every hour, the report is checked against really playing the other day.
+  command names, and each hour of either clock, am or pm, stands for the right nap or for none. The day
+  that it's compared with has your naps up to that hour, and the basket after it. Two days are the same
+  for as long as their naps are.
+- Only tested: picking the hour out of what you typed, turning other questions away, and what the
+  report says. For the best day and for generated ones, at every hour, the report is checked against
+  really playing the other day.
 
 **The cat's only power is choosing where to sleep.**
 
 - Proved: the spots on offer are exactly the basket, where the cat already is, and, in the sunlit room,
   the things that nobody is using and the knees of whoever is sitting. Choosing one before supper adds
-  that nap. No other command changes the day, except for starting over.
+  that nap. No other command changes the day, except for starting over. People sit just during an
+  errand that's done sitting, or while the cat keeps them there.
+- Only tested: where the sun is at each hour, and that an errand whose sentence says "sits" is one of
+  those.
 
 ## What else is only tested, or checked as it runs
 
 The rest of the prose, the understanding of typed lines, the menu, `listen` and the evening's words are
 only tested. The walk also checks that every hour can be told and fits the page, that no two people use
-one thing at once, and that every errand and every fate can come about.
+one thing at once, that every errand and every fate can come about, and that the menu and `listen`
+agree with what then happens. It checks that what's told agrees with the earlier part of the day, by
+the lists of phrases in continuity.tests.
 
 It isn't proved that the game never panics. A few conditions, such as that an evening is told only of a
 finished day, are checked as it runs.
@@ -101,5 +108,5 @@ finished day, are checked as it runs.
 
 In src/, `house`, `errands` and `talks` are the household as tables. `people`, `scenes`, `days` and
 `matters` are the rules. `commands`, `game` and `main` talk to the player, and the rest is the telling,
-except for `telltales`, which only serves the checks. The walk is in every_day.tests.
+except for `telltales`, which only serves the checks. The walk is in walk.tests.
 NOTES.md has the finer rules, and spoilers.
