@@ -2,14 +2,7 @@
 
 ## Open questions about the spec
 
-- **May a conversation change a plan?** The spec says that only an obstacle does, so here a
-  conversation never changes where anyone goes or what they use. It changes what they say when they
-  get there: Ruth goes to the post office either way, but writes yes instead of no.
-- **Must the cat follow the sunbeam?** Here it may settle only in the sunlit room, but it may always
-  sleep on where it is, or go to the basket.
-- **Should `what if` list what's only done at another time?** Here it lists the errands and
-  conversations that your day never had, so one that merely comes earlier or later goes unmentioned.
-- **Is speaking to the cat talking?** Not here: anyone may address the cat, or a stranger in town.
+None.
 
 ## Rules that must always hold
 
@@ -19,11 +12,17 @@
 4. People talk only when they share a room, small talk included, and nobody has the same
    conversation twice.
 5. The comparison day differs from yours only through where the cat slept.
-6. The cat's only power is choosing where to sleep. Looking, listening and asking change nothing.
+6. The cat's only power is choosing where to sleep. Looking, listening, asking and taking a hint
+   change nothing. `again` and `back` are the player's powers, and nobody in the house remembers.
+7. A hint is never wrong. Whoever keeps taking any spot suggested for an open goal achieves it by
+   supper. No choice of naps achieves a lost goal or misses a safe one.
+8. After going back, the game answers every line exactly as if only the naps that were kept had ever
+   been slept.
 
 ## Other rules that a player would notice
 
 - There is no chance in the game: every day starts the same way, and nothing is saved.
+- The cat may settle only in the sunlit room, but may always sleep on where it is, or go to the basket.
 - The cat settles before anyone acts, but can't take a thing that somebody is in the middle of using.
 - Knees are on offer only when their owner is sitting in the sunlit room.
 - Finding the cat on a thing costs half an hour in that room. The fallback then goes ahead, even if
@@ -35,6 +34,9 @@
 - Nell's sarabande needs both the sheet music and the cello, and she has a fallback for each.
 - A conversation needs its two people alone. Town isn't a room, and someone who only picks a thing up
   on their way out doesn't count as being in the room.
+- A conversation never changes where anyone goes or what they use, only what they say when they get
+  there: Ruth goes to the post office either way, but writes yes instead of no.
+- Speaking to the cat, or to a stranger in town, isn't talking, and anyone may do it.
 - Martin tells Ruth about his job only after talking to Albert, and she tells him about her letter
   only in a later half hour. Albert talks to Ruth only after talking to Nell.
 - Ruth, Nell and Albert each give up something when they take their answer to town, unless the right
@@ -42,3 +44,12 @@
 - `what if` is answered only after supper, for the basket, all day or from an hour when a nap begins.
   The hour may be in figures or words. A question about anything else, such as `9pm`, `2.30` or the
   coat, or with a word that the game doesn't know, is ignored like any other unclear line.
+- `what if` lists the errands and conversations that your day never had. One that merely comes earlier
+  or later goes unmentioned.
+- A hint's goal is named by `all`, the person, the thing, or both as in `Ruth's letter`. Anything else,
+  even `hint the letter`, is an unclear line.
+- A hint for an open goal names every spot that wouldn't lose it, in menu order, or says that anywhere
+  will do.
+- The number after `back` is always a time, spelled any way that `what if` accepts, so `back 1` is one
+  o'clock. A nap that hasn't been slept is refused. A time when no nap begins is an unclear line, and so
+  are other words, as in `back to the basket` or `undo 11`.
