@@ -29,6 +29,8 @@ A day is ten naps, from eight until six. Each hour you're offered the spots in t
 | `look` | see the choices again |
 | `what if` | after supper, compare the day with one spent in the basket |
 | `what if 2` | the same, going to the basket at two o'clock |
+| `back`, `go back` or `undo` | take back the last nap, even after supper |
+| `back 11` or `go back to eleven` | take back the eleven o'clock nap, and all later ones |
 | `again`, `help`, `quit` | start over, list the commands, or leave |
 
 It reads and prints whole lines, so a day can be piped in:

@@ -7,6 +7,7 @@ import ./page { o_clock }
 pub type Command =
   | sleep(Spot)  // It may be out of reach.
   | what_if(first: NapCount)
+  | back(first: NapCount?)  // The first nap to take back, or none for just the latest.
   | look
   | listen
   | again
@@ -20,10 +21,13 @@ const filler: List<Text> = ["sleep", "lie", "sit", "nap", "go", "to", "on", "in"
 pub fn parse(line: Str, menu: [Spot], current: Spot) -> Command {
   words = words_of(line)
   if words is ["what", "if" | "would", ..] { return what_if(words) }
+  if words is ["back", ..] { return back(words[1..]) }
+  if words is ["go", "back", ..] { return back(words[2..]) }
   match words.join(" ") {
     "" | "look" | "l" => :look
     "listen" | "plans" => :listen
     "stay" | "stay put" | "wait" | "z" => :sleep(current)
+    "undo" => :back(none)
     "again" | "restart" => :again
     "help" | "h" => :help
     "quit" | "q" | "exit" => :quit
@@ -66,6 +70,18 @@ fn what_if(words: [Text]) -> Command {
   time = words_of(question).filter(word => not idle_words.has(word)).join(" ")
   if time == "" { return :what_if(0) }
   :what_if(nap_named(time) else return :unclear)
+}
+
+// These may follow an hour, as in "two o'clock in the afternoon". The other idle words of "what if"
+// aren't idle here, or "go back to the basket at two" would take naps back.
+const idle_after_an_hour: List<Str> = ["o clock", "oclock", "in", "the"]
+
+// Reads the words after "back".
+fn back(words: [Text]) -> Command {
+  if words.is_empty() { return :back(none) }
+  var time = "{words.join(" ")} "
+  for phrase in idle_after_an_hour { time = time.replace(" {phrase} ", " ") }
+  :back(nap_named(time.trim().trim_prefix("to ")) else return :unclear)
 }
 
 // Reads a time such as "two", "2pm" or "14:00".

@@ -112,3 +112,40 @@ test "no unknown word in a question is passed over" (number: u16) {
   words.insert(each(0..=9), "x{number}")
   expect typed("what if {words.join(" ")}") == :unclear
 }
+
+test "back may name an hour, and its number is never a count of naps" {
+  expect typed(each("back", "Go back!", "undo")) == :back(none)
+  expect typed(each("back 1", "back one", "go back to 1 oclock")) == :back(5)
+  expect typed(each("back noon", "back to midday", "back 12 noon")) == :back(4)
+}
+
+test "a time can be gone back to just if a nap begins then, however it's written" {
+  hours = each(0..24)
+  minutes = each(0, 2, 30)
+  expected: Command = if 8 <= hours <= 17 and minutes == 0 { :back(hours - 8) } else { :unclear }
+  for time in spellings(hours, minutes) {
+    for verb in ["back", "back to", "go back", "Go back to"] {
+      expect typed("{verb} {time}") == expected
+    }
+  }
+}
+
+test "no other line with back in it takes a nap back" {
+  line = each(
+    "back to",
+    "back 0",
+    "back -1",
+    "back 6",
+    "back 9 10",
+    "back 10 to 2",
+    "back 2 hours",
+    "back one nap",
+    "back in 2",
+    "back to the morning",
+    "go back to sleep",
+    "go back to the basket",
+    "go back to the basket at two",
+    "undo 11",
+  )
+  expect typed(line) == :unclear
+}

@@ -115,6 +115,14 @@ pub fn Day.sleep(edit self, spot: Spot) -> Bool {
   true
 }
 
+// The day as it was when this many naps had been slept.
+pub fn Day.as_of(self, count: NapCount) -> Day {
+  require count <= @naps.size
+  claim result.naps == @naps[..count]
+
+  Day { naps: @naps[..count] }
+}
+
 // The comparison day: the same naps up to number `first`, and the basket from then on.
 pub fn Day.in_basket_from(self, first: NapCount) -> Day {
   require first <= @naps.size

@@ -45,16 +45,21 @@ pub fn Game.respond(edit self, line: Str) -> Page {
 }
 
 fn Game.obey(edit self, command: Command) -> Page {
-  // The cat's only power is choosing where to sleep.
+  // The cat's only power is choosing where to sleep. The player may also go back, or start over.
   claim match command {
     :sleep(spot) => if not (old @day).is_over() and (old @day).spots().has(spot) {
       @day.naps == old @day.naps + [spot]
     } else {
       @day == old @day
     }
+    :back(some(first)) => @day.naps == (old @day.naps).first_items(first)
+    :back(none) => @day.naps == (old @day.naps).first_items(max(old @day.naps.size - 1, 0))
     :again => @day.naps.is_empty()
     else => @day == old @day
   }
+
+  // Until the player leaves, the game remembers nothing but the day.
+  claim command == :quit or self == Game { ..old self, day: @day }
 
   // After supper, "what if" is answered for the day that was played and the hour that was asked.
   claim before comparison.tell_what_if(_, day, first) {
@@ -78,6 +83,16 @@ fn Game.obey(edit self, command: Command) -> Page {
       comparison.tell_what_if(edit page, @day, first)
     } else {
       page.paragraph("It's too early to wonder. Ask after supper.")
+    }
+    :back(first) => {
+      kept = first else (@day.naps.size - 1)
+      if 0 <= kept < @day.naps.size {
+        @day = @day.as_of(kept)
+        page.paragraph("You must have dreamt it.")
+        @tell_prompt(edit page)
+      } else {
+        page.paragraph("You haven't slept that far.")
+      }
     }
     :look => @tell_prompt(edit page)
     :listen => if @day.is_over() {
@@ -106,7 +121,7 @@ fn Game.obey(edit self, command: Command) -> Page {
 fn Game.tell_prompt(self, edit page: Page) {
   if @day.is_over() {
     page.paragraph(
-      "The day is over. Ask \"what if\" you had slept in the basket (or \"what if 2\", from two o'clock on), go round \"again\", or \"quit\"."
+      "The day is over. Ask \"what if\" you had slept in the basket (or \"what if 2\", from two o'clock on), go \"back\", go round \"again\", or \"quit\"."
     )
     return
   }
@@ -157,6 +172,8 @@ fn tell_help(edit page: Page) {
   page.hang("  look        ", "see the choices again")
   page.hang("  what if     ", "after supper, compare the day with one in the basket")
   page.hang("  what if 2   ", "the same, going to the basket at two o'clock")
+  page.hang("  back        ", "take back the last nap")
+  page.hang("  back 11     ", "take back the eleven o'clock nap, and all later ones")
   page.hang("  again       ", "start the day over")
   page.hang("  quit        ", "leave")
 }

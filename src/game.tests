@@ -1,3 +1,5 @@
+import ./days { NapCount }
+import ./example_days { picked_day }
 import ./house { Who }
 import ./walk { each_situation }
 
@@ -49,6 +51,37 @@ test "listening takes no time" {
 
 test "the day can be started over" {
   expect reply(baskets(10) + ["again", "coat"]) == reply(["coat"])
+}
+
+test "going back shows that hour's menu, even after supper" {
+  expect reply(["coat", "back"]) == "You must have dreamt it. {reply(["look"])}"
+  expect reply(baskets(10) + ["undo"]) == "You must have dreamt it. {reply(baskets(9) + ["look"])}"
+  expect reply(["back"]) == "You haven't slept that far."
+}
+
+fn game_after(naps: [Spot]) -> Game {
+  var game = Game.new()
+  for nap in naps { _ = game.respond(spot_label(nap)) }
+  expect game.day.naps == naps
+  game
+}
+
+test "going back leaves the game that the earlier naps alone would have" (
+  picks: [u8; 10],
+  slept: NapCount,
+) {
+  naps = copy picked_day(picks).naps[..slept]
+  played = game_after(naps)
+  for kept, o_clock in [8, 9, 10, 11, 12, 1, 2, 3, 4, 5] {
+    var game = copy played
+    answer = game.respond("back {o_clock}").prose()
+    if kept < slept {
+      var fresh = game_after(naps[..kept])
+      expect game == fresh and answer == "You must have dreamt it. {fresh.respond("look").prose()}"
+    } else {
+      expect game == played and answer == "You haven't slept that far."
+    }
+  }
 }
 
 test "any line gets an answer" (naps: u8, line: Text) {
