@@ -1,6 +1,8 @@
 // A day is nothing but the cat's naps. Everything else is worked out from them, so two days can't
 // differ in any other way.
-import ./house { Room, Spot, Thing, Time, Who, breakfast_time, hour, sunlit_room, supper_time }
+import ./house {
+  Room, Spot, Thing, Time, Who, breakfast_time, half_hour, hour, sunlit_room, supper_time,
+}
 import ./scenes { Household, Scene }
 import ./talks { Talk }
 
@@ -36,6 +38,7 @@ pub fn Day.scenes(self) -> List<Scene> uses nothing {
   claim result.size == 2 * @naps.size
   claim every at, scene in result { scene == Scene.new(before_scene(result, at), @naps[at / 2]) }
   claim every at, scene in result { has_only_new_talks(scene, before_scene(result, at)) }
+  claim every at, scene in result { scene.after.time == breakfast_time + (at + 1) * half_hour }
 
   var lived = List<Scene>()
   for half in 0..2 * @naps.size {
@@ -58,6 +61,7 @@ pub proof fn no_talk_is_repeated(day: Day, talk: Talk, earlier: Size, later: Siz
 
 pub fn Day.household(self) -> Household {
   claim result == before_scene(@scenes(), 2 * @naps.size)
+  claim result.time == @time()
 
   @scenes().last()?.after else Household.at_breakfast()
 }
@@ -99,8 +103,12 @@ pub fn Day.spots(self) -> List<Spot> {
       == (spot == :basket or spot == @cat() or is_free_in(sunlit_room(@time()), spot, @household()))
   }
 
-  var spots = free_spots(sunlit_room(@time()), @household())
-  spots.push_unique(@cat())
+  spots_on_offer(@household(), @cat())
+}
+
+pub fn spots_on_offer(household: Household, cat: Spot) -> List<Spot> {
+  var spots = free_spots(sunlit_room(household.time), household)
+  spots.push_unique(cat)
   spots.push_unique(:basket)
   spots
 }
