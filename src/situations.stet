@@ -16,7 +16,11 @@ pub fn Situation.of(day: Day) -> Situation {
 
 pub fn Situation.is_over(self) -> Bool { @household.time >= supper_time }
 
-pub fn Situation.spots(self) -> List<Spot> { spots_on_offer(@household, @cat) }
+pub fn Situation.spots(self) -> List<Spot> {
+  claim result.has(:basket)
+
+  spots_on_offer(@household, @cat)
+}
 
 pub fn Situation.after_nap(self, spot: Spot) -> Situation {
   first = Scene.new(@household, spot)
