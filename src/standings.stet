@@ -1,0 +1,67 @@
+// How a goal stands in the day that's being played: which nap settled it, or where to sleep next.
+import ./days { Day, NapCount }
+import ./goals { Goal }
+import ./house { Spot }
+import ./prospects { Chart, always_ends, always_ends_after }
+import ./situations { Situation }
+
+// `since` is the number of the nap that settled the goal. `spots` are those that wouldn't lose it.
+pub type Standing = safe(since: NapCount) | lost(since: NapCount) | open(spots: List<Spot>)
+
+spec fn is_open(goal: Goal, situation: Situation) -> Bool {
+  not always_ends(situation, goal, achieved: true)
+    and not always_ends(situation, goal, achieved: false)
+}
+
+spec fn would_lose(goal: Goal, situation: Situation, spot: Spot) -> Bool {
+  always_ends_after(situation, spot, goal, achieved: false)
+}
+
+pub fn standing_of(goal: Goal, day: Day, edit chart: Chart) -> Standing {
+  claim (result is :safe(_)) == always_ends(Situation.of(day), goal, achieved: true)
+  claim (result is :lost(_)) == always_ends(Situation.of(day), goal, achieved: false)
+
+  // It was settled by the first nap after which it was no longer open.
+  claim if result is :safe(since) | :lost(since) {
+    since < day.naps.size
+      and not is_open(goal, Situation.of(day.as_of(since + 1)))
+      and every nap in 0..since { is_open(goal, Situation.of(day.as_of(nap + 1))) }
+  }
+
+  // Just the spots on offer that wouldn't leave it lost are suggested, in menu order.
+  claim if result is :open(spots) {
+    spots == day.spots().filter(spot => not would_lose(goal, Situation.of(day), spot))
+  }
+
+  // Following the suggestions never leads to a dead end.
+  claim if result is :open(spots) { not day.is_over() and not spots.is_empty() }
+
+  now = Situation.of(day)
+  match chart.prospect(goal, now) {
+    :safe => :safe(settling_nap(goal, day, edit chart))
+    :lost => :lost(settling_nap(goal, day, edit chart))
+    :open => :open(harmless_spots(goal, now, edit chart))
+  }
+}
+
+fn settling_nap(goal: Goal, day: Day, edit chart: Chart) -> NapCount {
+  for nap in 0..day.naps.size {
+    if chart.prospect(goal, Situation.of(day.as_of(nap + 1))) != :open { return nap }
+  }
+
+  panic("every goal is open at breakfast, so it took a nap to settle it")
+}
+
+fn harmless_spots(goal: Goal, now: Situation, edit chart: Chart) -> List<Spot> {
+  claim result == now.spots().filter(spot => not would_lose(goal, now, spot))
+
+  var harmless = List<Spot>()
+  offered = now.spots()
+  for at, spot in offered {
+    invariant harmless == offered[..at].filter(earlier => not would_lose(goal, now, earlier))
+
+    if chart.prospect(goal, now.after_nap(spot)) != :lost { harmless.push(spot) }
+  }
+
+  harmless
+}
