@@ -1,12 +1,14 @@
 // Understands a line that the player has typed.
 import ./cat_words { spot_label }
 import ./days { NapCount, naps_in_a_day, time_of_nap }
+import ./goals { Goal }
 import ./house { Spot, Thing, Who, hour }
 import ./page { o_clock }
 
 pub type Command =
   | sleep(Spot)  // It may be out of reach.
   | what_if(first: NapCount)
+  | hint(Goal?)             // With no goal, it asks how they all stand.
   | back(first: NapCount?)  // The first nap to take back, or none for just the latest.
   | look
   | listen
@@ -21,18 +23,33 @@ const filler: List<Text> = ["sleep", "lie", "sit", "nap", "go", "to", "on", "in"
 pub fn parse(line: Str, menu: [Spot], current: Spot) -> Command {
   words = words_of(line)
   if words is ["what", "if" | "would", ..] { return what_if(words) }
+  if words is ["hint", _, ..] {
+    return :hint(goal_named(words[1..].join(" ")) else return :unclear)
+  }
+
   if words is ["back", ..] { return back(words[1..]) }
   if words is ["go", "back", ..] { return back(words[2..]) }
   match words.join(" ") {
     "" | "look" | "l" => :look
     "listen" | "plans" => :listen
     "stay" | "stay put" | "wait" | "z" => :sleep(current)
+    "hint" => :hint(none)
     "undo" => :back(none)
     "again" | "restart" => :again
     "help" | "h" => :help
     "quit" | "q" | "exit" => :quit
     else => :sleep(spot_named(words, menu) else return :unclear)
   }
+}
+
+// "Ruth's" has been split at its apostrophe.
+table goal_named(words: Str) -> Goal? {
+  "martin" or "job" or "martin s job"   => :job
+  "ruth" or "letter" or "ruth s letter" => :letter
+  "nell" or "cello" or "nell s cello"   => :cello
+  "albert" or "suitcase" or "albert s suitcase" => :suitcase
+  "all"                                 => :happy_ending
+  else                                  => none
 }
 
 // What a question about the basket may say besides its hour. "to", "for" and "one" are idle only in

@@ -149,3 +149,22 @@ test "no other line with back in it takes a nap back" {
   )
   expect typed(line) == :unclear
 }
+
+test "a hint may name a person, their thing or both" {
+  (goal, person, thing) = each(
+    (Goal.job, "Martin", "job"),
+    (Goal.letter, "Ruth", "letter"),
+    (Goal.cello, "Nell", "cello"),
+    (Goal.suitcase, "Albert", "suitcase"),
+  )
+  expect typed(
+    each("hint {person}", "Hint {thing}?", "hint {person}’s {thing}", "hint {goal.label}")
+  ) == :hint(goal)
+}
+
+expect typed("hint") == :hint(none) and typed("HINT ALL") == :hint(:happy_ending)
+
+test "any other words after hint make an unclear line" {
+  words = each("coat", "Ruth Nell", "Ruth's cello", "Ruth Ruth", "the letter", "all Ruth", "s", "1")
+  expect typed("hint {words}") == :unclear
+}

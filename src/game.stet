@@ -5,6 +5,7 @@ import ./comparison
 import ./days { Day }
 import ./evening
 import ./forecast
+import ./hints
 import ./house { Spot, sunlit_room }
 import ./narration
 import ./page { Page, capitalized, clock_text, listed }
@@ -70,6 +71,10 @@ fn Game.obey(edit self, command: Command) -> Page {
     any comparison.tell_what_if(answer, _, _) returned _ { result == answer }
   }
 
+  // A hint is about the day that's being played, and the goal that was asked about.
+  claim before hints.tell_standings(_, day) { command == :hint(none) and day == old @day }
+  claim before hints.tell_hint(_, day, goal) { command == :hint(goal) and day == old @day }
+
   var page = Page.new()
   match command {
     :sleep(spot) => if @day.sleep(spot) {
@@ -84,6 +89,8 @@ fn Game.obey(edit self, command: Command) -> Page {
     } else {
       page.paragraph("It's too early to wonder. Ask after supper.")
     }
+    :hint(none) => hints.tell_standings(edit page, @day)
+    :hint(some(goal)) => hints.tell_hint(edit page, @day, goal)
     :back(first) => {
       kept = first else (@day.naps.size - 1)
       if 0 <= kept < @day.naps.size {
@@ -121,7 +128,7 @@ fn Game.obey(edit self, command: Command) -> Page {
 fn Game.tell_prompt(self, edit page: Page) {
   if @day.is_over() {
     page.paragraph(
-      "The day is over. Ask \"what if\" you had slept in the basket (or \"what if 2\", from two o'clock on), go \"back\", go round \"again\", or \"quit\"."
+      "The day is over. Ask \"what if\" you had slept in the basket (or \"what if 2\", from two o'clock on), take a \"hint\", go \"back\", go round \"again\", or \"quit\"."
     )
     return
   }
@@ -172,6 +179,9 @@ fn tell_help(edit page: Page) {
   page.hang("  look        ", "see the choices again")
   page.hang("  what if     ", "after supper, compare the day with one in the basket")
   page.hang("  what if 2   ", "the same, going to the basket at two o'clock")
+  page.hang("  hint        ", "see what's safe, lost or still open; takes no time")
+  page.hang("  hint Ruth   ", "where to sleep for Ruth's sake, or anyone else's")
+  page.hang("  hint all    ", "where to sleep for a happy ending")
   page.hang("  back        ", "take back the last nap")
   page.hang("  back 11     ", "take back the eleven o'clock nap, and all later ones")
   page.hang("  again       ", "start the day over")

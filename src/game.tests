@@ -84,6 +84,19 @@ test "going back leaves the game that the earlier naps alone would have" (
   }
 }
 
+test "a hint takes no time, and doesn't repeat the menu" {
+  hint = each("hint", "hint all", "hint Nell")
+  expect not reply([hint]).contains("Where will you sleep?")
+  expect not reply(baskets(10) + [hint]).contains("The day is over.")
+  expect reply([hint, "coat"]) == reply(["coat"])
+}
+
+test "help and the prompt after supper mention hint and back" {
+  expect reply(["help"])
+    .contains(each(" hint see ", " hint Ruth ", " hint all ", " back take ", " back 11 "))
+  expect reply(baskets(10)).ends_with(`take a "hint", go "back", go round "again", or "quit".`)
+}
+
 test "any line gets an answer" (naps: u8, line: Text) {
   expect reply(baskets(Int(naps) % 11) + [line]) != ""
 }

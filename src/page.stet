@@ -51,14 +51,15 @@ pub fn clock_text(time: Time) -> Text { "{o_clock(time)}:{(time % hour).zero_pad
 pub fn capitalized(text: Str) -> Text { text[..1].upper_ascii() + text[1..] }
 
 // "a", "a and b", or "a, b and c".
-pub fn listed(items: [Text]) -> Text {
+pub fn listed(items: [Text], conjunction: Str = "and") -> Text {
   last = items.last() else return ""
-  if items.size == 1 { last } else { "{items[..items.size - 1].join(", ")} and {last}" }
+  if items.size == 1 { last } else { "{items[..items.size - 1].join(", ")} {conjunction} {last}" }
 }
 
 expect clock_text(8 * hour) == "8:00" and clock_text(12 * hour + 30) == "12:30"
 expect clock_text(13 * hour) == "1:00"
 expect listed(["a"]) == "a" and listed(["a", "b", "c"]) == "a, b and c"
+expect listed(["a", "b", "c"], conjunction: "or") == "a, b or c"
 
 test "long text wraps under itself, and not under its label" {
   var page = Page.new()

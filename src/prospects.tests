@@ -1,6 +1,5 @@
 import ./days { Day }
 import ./example_days { begun_with, picked_day }
-import ./house { Spot }
 import ./walk { each_situation }
 
 test "everything is open at breakfast" {
