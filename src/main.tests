@@ -25,3 +25,25 @@ test "the only option is --help" with scenarios {
     expect run_command("--dog").exit_code == 2
   })
 }
+
+// Sessions that the owner wrote out, from after the opening. The player's lines begin with "> ".
+const transcripts: [(Str, Str)] = embed "transcripts/"
+
+test "hints and going back are laid out exactly as in the owner's sessions" with scenarios {
+  set_time_limit(120s)
+  (_, transcript) = each(transcripts)
+  var typed = "", printed = Game.new().opening().lines.join("\n") + "\n\n"
+  for line in transcript.lines() {
+    if line.strip_prefix("> ") is some(command) {
+      typed.add("{command}\n")
+    } else {
+      printed.add("{line}\n")
+    }
+  }
+
+  with_game(() => {
+    run = run_command("", input: typed)
+    expect run.exit_code == 0 and run.stderr == ""
+    expect run.stdout == "{printed}\n"
+  })
+}

@@ -20,6 +20,13 @@ printf '%s\n' coat newspaper recipe letter typewriter wireless jigsaw cardigan s
 expect_text 'They had 7 of the 7 conversations'
 expect_text 'Suppose that you had slept in the basket all day.'
 
+# The longest search is for a hint at breakfast. It takes about a hundredth of a second, and these
+# may take a fifth each.
+began=$(date +%s)
+yes hint | head -n 100 | "$PROGRAM" > out
+test "$(grep -c 'You open one eye' out)" = 100
+test $(($(date +%s) - began)) -le 20
+
 # Each answer is printed while the input is still open, as it is at a keyboard.
 mkfifo keys
 "$PROGRAM" < keys > out &
