@@ -3,7 +3,7 @@ import ./days { Day, NapCount }
 import ./goals { Goal }
 import ./house { Spot }
 import ./prospects { Chart, always_ends, always_ends_after }
-import ./situations { Situation }
+import ./situations { Situation, a_situation_goes_on_as_its_day_does }
 
 // `since` is the number of the nap that settled the goal. `spots` are those that wouldn't lose it.
 pub type Standing = safe(since: NapCount) | lost(since: NapCount) | open(spots: List<Spot>)
@@ -64,4 +64,47 @@ fn harmless_spots(goal: Goal, now: Situation, edit chart: Chart) -> List<Spot> {
   }
 
   harmless
+}
+
+// No choice of naps achieves a lost goal or misses a safe one. `whole` is any day that can be
+// played.
+pub proof fn a_settled_goal_ends_as_foretold(
+  whole: Day,
+  slept: NapCount,
+  goal: Goal,
+  achieved: Bool,
+) {
+  require whole.is_over() and Situation.of(whole) returns _
+  require every nap in 0..whole.naps.size { could_be_slept(whole, nap) }
+  decreases whole.naps.size - slept
+  claim if always_ends(Situation.of(whole.as_of(slept)), goal, achieved) {
+    goal.is_achieved(Situation.of(whole)) == achieved
+  }
+
+  if slept < whole.naps.size {
+    before = whole.as_of(slept)
+    after = whole.as_of(slept + 1)
+    spot = whole.naps[slept]
+    prove could_be_slept(whole, slept)
+    prove after == whole or could_be_slept(whole, slept + 1)
+    prove Situation.of(after) returns _
+    a_situation_goes_on_as_its_day_does(before, spot, after)
+    now = Situation.of(before)
+    prove now.after_nap(spot) == Situation.of(after)
+    prove not now.is_over() and now.spots().has(spot)
+    prove if always_ends(now, goal, achieved) { always_ends(Situation.of(after), goal, achieved) }
+    a_settled_goal_ends_as_foretold(whole, slept + 1, goal, achieved)
+  } else {
+    prove whole.as_of(slept) == whole
+  }
+}
+
+// The nap's spot was on offer, and working out its hour doesn't panic.
+spec fn could_be_slept(day: Day, nap: NapCount) -> Bool {
+  spot = day.naps.get(nap) else return false
+  before = day.as_of(nap)
+  Situation.of(before) returns _
+    and before.spots() returns _
+    and before.spots().has(spot)
+    and Situation.of(before).after_nap(spot) returns _
 }
