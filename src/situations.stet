@@ -64,7 +64,6 @@ pub proof fn a_situation_goes_on_as_its_day_does(day: Day, spot: Spot, later: Da
     now = Situation.of(day)
     foreseen = now.after_nap(spot)
     next = Situation.of(later)
-    prove foreseen.household == next.household
     prove every matter: Matter {
       next.put_right.has(matter)
         == (now.put_right.has(matter)

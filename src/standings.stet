@@ -85,17 +85,10 @@ pub proof fn a_settled_goal_ends_as_foretold(
     before = whole.as_of(slept)
     after = whole.as_of(slept + 1)
     spot = whole.naps[slept]
-    prove could_be_slept(whole, slept)
-    prove after == whole or could_be_slept(whole, slept + 1)
-    prove Situation.of(after) returns _
     a_situation_goes_on_as_its_day_does(before, spot, after)
     now = Situation.of(before)
-    prove now.after_nap(spot) == Situation.of(after)
     prove not now.is_over() and now.spots().has(spot)
-    prove if always_ends(now, goal, achieved) { always_ends(Situation.of(after), goal, achieved) }
     a_settled_goal_ends_as_foretold(whole, slept + 1, goal, achieved)
-  } else {
-    prove whole.as_of(slept) == whole
   }
 }
 
