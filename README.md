@@ -98,10 +98,29 @@ one situation, it follows just one of them.
 
 - Proved: the spots on offer are exactly the basket, where the cat already is, and, in the sunlit room,
   the things that nobody is using and the knees of whoever is sitting. Choosing one before supper adds
-  that nap. No other command changes the day, except for starting over. People sit just during an
-  errand that's done sitting, or while the cat keeps them there.
+  that nap. No other command changes the day, except for going back or starting over. People sit just
+  during an errand that's done sitting, or while the cat keeps them there.
 - Only tested: where the sun is at each hour, and that an errand whose sentence says "sits" is one of
   those.
+
+**A hint is never wrong.**
+
+- Proved: a goal is found to be safe just if every way of finishing the day achieves it, and lost just
+  if none does. The nap that's picked out is the first after which it was no longer open. The spots
+  that are picked for an open goal are exactly those on offer that wouldn't lose it, in menu order.
+  There's always one, and nothing is open at supper, so following them achieves the goal.
+- Proved: the search's shortcuts are sound. Looking ahead gives just what really sleeping would, and a
+  remembered answer holds for every day that comes to the same situation.
+- Only tested: that the five goals mean what `what if` says, that all are open at breakfast, picking the
+  goal out of what you typed, and putting the answer into words. Generated games do as the printed hints
+  say, going back when told to, and have to read the good news at supper.
+
+**Going back leaves no trace.**
+
+- Proved: `back` keeps exactly the naps before the one that it names, or all but the last, and changes
+  nothing if there's no such nap. Until you quit, the game remembers nothing but its naps, so it then
+  answers as if you had never slept the others.
+- Only tested: picking the hour out of what you typed, and what `back` itself prints.
 
 ## What else is only tested, or checked as it runs
 
@@ -117,6 +136,8 @@ finished day, are checked as it runs.
 ## The code
 
 In src/, `house`, `errands` and `talks` are the household as tables. `people`, `scenes`, `days` and
-`matters` are the rules. `commands`, `game` and `main` talk to the player, and the rest is the telling,
-except for `telltales`, which only serves the checks. The walk is in walk.tests.
+`matters` are the rules. `situations`, `goals`, `prospects` and `standings` look ahead for the hints.
+`commands`, `game` and `main` talk to the player, and the rest is the telling, except for `telltales`,
+which only serves the checks. The walk is in walk.tests, and src/transcripts/ has sessions that
+main.tests replays to the letter.
 NOTES.md has the finer rules, and spoilers.
