@@ -2,7 +2,14 @@
 
 ## Open questions about the spec
 
-None.
+1. What should `without` do with a later nap that the missing one has made impossible? Sleep on the
+   coat at 8:00 and stay at 9:00: without the first nap, Martin is wearing it in town at nine. The
+   ticket keeps every other nap, but here that would break rules 1, 3 and 6. For now that hour is spent
+   in the basket too, and the answer says so. This comes up in about one question in sixteen, counting
+   over all days.
+2. Should a nap that was only on offer as `stay` be kept, once the nap before it is gone? No player
+   could go from the basket to a spot that the sun has left. But it breaks none of the rules below, so
+   for now it's kept, as the ticket says.
 
 ## Rules that must always hold
 
@@ -18,6 +25,9 @@ None.
    supper. No choice of naps achieves a lost goal or misses a safe one.
 8. After going back, the game answers every line exactly as if only the naps that were kept had ever
    been slept.
+9. After `without`, the game answers every line as if it had never been asked.
+10. Until the hour that `without` names, the two days are the same.
+11. After their first sentences, `without 5` and `what if 5` give the same report.
 
 ## Other rules that a player would notice
 
@@ -46,6 +56,11 @@ None.
   coat, or with a word that the game doesn't know, is ignored like any other unclear line.
 - `what if` lists the errands and conversations that your day never had. One that merely comes earlier
   or later goes unmentioned.
+- `without` is answered only after supper, and its hour is spelled as for `back`. With no hour, a time
+  when no nap begins, or other words, as in `without to 9`, it's an unclear line at any time of day.
+- In the day that `without` supposes, each later nap is taken on the same spot, sun or no sun, unless
+  somebody is then in the middle of using the thing, or the knees' owner isn't sitting down. Such a nap
+  is spent in the basket, and a sentence before the report says when and why.
 - A hint's goal is named by `all`, the person, the thing, or both as in `Ruth's letter`. Anything else,
   even `hint the letter`, is an unclear line.
 - A hint for an open goal names every spot that wouldn't lose it, in menu order, or says that anywhere
