@@ -9,6 +9,7 @@ import ./talks { Talk }
 pub const naps_in_a_day = (supper_time - breakfast_time) / hour
 
 pub type NapCount = Int where 0 <= it <= naps_in_a_day
+pub type NapNumber = Int where 0 <= it < naps_in_a_day
 
 pub type Day { pub readonly naps: List<Spot> = [] }
   claim @naps.size <= naps_in_a_day
@@ -140,6 +141,30 @@ pub fn Day.in_basket_from(self, first: NapCount) -> Day {
   }
 
   Day { naps: List.filled_by(@naps.size, at => if at < first { @naps[at] } else { :basket }) }
+}
+
+// Whether the cat could lie down here, sun or no sun, without disturbing anybody.
+fn is_free(spot: Spot, household: Household) -> Bool {
+  match spot {
+    :basket => true
+    :on(thing) => not Who.all.any(who => household.person(who).has_in_hand(thing))
+    :knees(who) => household.person(who).is_seated and household.person(who).place != :town
+  }
+}
+
+// The other comparison day: this one nap in the basket, and the rest where they were. That may
+// leave a later nap's thing in use, or its knees on their feet, and then it's spent in the basket
+// too.
+pub fn Day.without_nap(self, number: NapNumber) -> Day {
+  require number < @naps.size
+
+  var other = @as_of(number)
+  other.naps.push(:basket)
+  for at in number + 1..@naps.size {
+    other.naps.push(if is_free(@naps[at], other.household()) { @naps[at] } else { :basket })
+  }
+
+  other
 }
 
 // Two days are the same in every respect for as long as the cat has slept in the same places.
