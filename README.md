@@ -29,12 +29,17 @@ A day is ten naps, from eight until six. Each hour you're offered the spots in t
 | `look` | see the choices again |
 | `what if` | after supper, compare the day with one spent in the basket |
 | `what if 2` | the same, going to the basket at two o'clock |
+| `without 9` | the same, with just the nine o'clock nap in the basket |
 | `hint` | see what's safe, lost or still open, and which nap settled it |
 | `hint Ruth`, `hint letter` | learn where to sleep for Ruth's letter, and likewise for the other three |
 | `hint all` | learn where to sleep for a happy ending |
 | `back`, `go back` or `undo` | take back the last nap, even after supper |
 | `back 11` or `go back to eleven` | take back the eleven o'clock nap, and all later ones |
 | `again`, `help`, `quit` | start over, list the commands, or leave |
+
+`without` shows what one nap did by itself, since your other naps stay where you took them. Now and
+then one of them can't, because somebody would have been using the thing, or wouldn't have been sitting
+down. That hour goes to the basket too, and you're told so.
 
 Four things can be put right by supper: Martin's job, Ruth's letter, Nell's cello and Albert's suitcase.
 A happy ending is all four in one day. Each of these five goals is *safe* if every way of finishing the

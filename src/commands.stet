@@ -1,6 +1,6 @@
 // Understands a line that the player has typed.
 import ./cat_words { spot_label }
-import ./days { NapCount, naps_in_a_day, time_of_nap }
+import ./days { NapCount, NapNumber, naps_in_a_day, time_of_nap }
 import ./goals { Goal }
 import ./house { Spot, Thing, Who, hour }
 import ./page { o_clock }
@@ -8,6 +8,7 @@ import ./page { o_clock }
 pub type Command =
   | sleep(Spot)  // It may be out of reach.
   | what_if(first: NapCount)
+  | without(NapNumber)
   | hint(Goal?)             // With no goal, it asks how they all stand.
   | back(first: NapCount?)  // The first nap to take back, or none for just the latest.
   | look
@@ -23,6 +24,10 @@ const filler: List<Text> = ["sleep", "lie", "sit", "nap", "go", "to", "on", "in"
 pub fn parse(line: Str, menu: [Spot], current: Spot) -> Command {
   words = words_of(line)
   if words is ["what", "if" | "would", ..] { return what_if(words) }
+  if words is ["without", ..] {
+    return :without(nap_named(time_in(words[1..])) else return :unclear)
+  }
+
   if words is ["hint", _, ..] {
     return :hint(goal_named(words[1..].join(" ")) else return :unclear)
   }
@@ -93,16 +98,20 @@ fn what_if(words: [Text]) -> Command {
 // aren't idle here, or "go back to the basket at two" would take naps back.
 const idle_after_an_hour: List<Str> = ["o clock", "oclock", "in", "the"]
 
+fn time_in(words: [Text]) -> Text {
+  var time = "{words.join(" ")} "
+  for phrase in idle_after_an_hour { time = time.replace(" {phrase} ", " ") }
+  time.trim()
+}
+
 // Reads the words after "back".
 fn back(words: [Text]) -> Command {
   if words.is_empty() { return :back(none) }
-  var time = "{words.join(" ")} "
-  for phrase in idle_after_an_hour { time = time.replace(" {phrase} ", " ") }
-  :back(nap_named(time.trim().trim_prefix("to ")) else return :unclear)
+  :back(nap_named(time_in(words).trim_prefix("to ")) else return :unclear)
 }
 
 // Reads a time such as "two", "2pm" or "14:00".
-fn nap_named(time: Str) -> NapCount? {
+fn nap_named(time: Str) -> NapNumber? {
   for (ending, half) in half_endings {
     if time.strip_suffix(ending) is some(rest) { return nap_at(try hour_named(rest.trim()), half) }
   }
@@ -116,7 +125,7 @@ fn hour_named(text: Str) -> Int? {
   text.trim_suffix(":00").trim_suffix(" 00").to_int()  // "2.00" has been split at its point.
 }
 
-fn nap_at(named: Int, half: Half?) -> NapCount? {
+fn nap_at(named: Int, half: Half?) -> NapNumber? {
   // The naps begin on the hours from eight in the morning to five, by either clock.
   claim match named {
     8..=11 if half != :pm => result == named - 8

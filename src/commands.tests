@@ -150,6 +150,20 @@ test "no other line with back in it takes a nap back" {
   expect typed(line) == :unclear
 }
 
+test "without names a nap just if one begins then, however the time is written" {
+  hours = each(0..24)
+  minutes = each(0, 2, 30)
+  expected: Command = if 8 <= hours <= 17 and minutes == 0 { :without(hours - 8) } else { :unclear }
+  for time in spellings(hours, minutes) { expect typed("without {time}") == expected }
+}
+
+expect typed("Without noon?") == :without(4) and typed("without 1 oclock") == :without(5)
+
+test "without needs an hour, and nothing else" {
+  words = each("", "0", "-1", "6", "7", "9 10", "to 9", "the coat", "the basket", "my 9:00 nap")
+  expect typed("without {words}") == :unclear
+}
+
 test "a hint may name a person, their thing or both" {
   (goal, person, thing) = each(
     (Goal.job, "Martin", "job"),

@@ -1,8 +1,9 @@
 // Tells what would have happened had the cat slept in the basket.
-import ./days { Day, NapCount, time_of_nap }
+import ./days { Day, NapCount, NapNumber, naps_in_a_day, time_of_nap }
 import ./dialogue { topic }
 import ./errand_words { doing_line }
 import ./evening { supper_of }
+import ./house { Spot }
 import ./matters { Matter, Outcome }
 import ./page { Page, clock_text }
 import ./scenes { Scene }
@@ -32,6 +33,44 @@ pub fn tell_what_if(edit page: Page, day: Day, first: NapCount) {
 
   page.paragraph("Suppose that you had slept in the basket {span}.")
   tell_differences(edit page, day, other)
+}
+
+// Compares the day with one in which just this nap is spent in the basket.
+pub fn tell_without(edit page: Page, day: Day, number: NapNumber) {
+  require day.is_over()
+
+  time = clock_text(time_of_nap(number))
+  if day.naps[number] == :basket {
+    page.paragraph("You did sleep in the basket at {time}. This is what happened.")
+    return
+  }
+
+  other = day.without_nap(number)
+  page.paragraph("Suppose that you had spent just your {time} nap in the basket.")
+  tell_lost_naps(edit page, day, other, number)
+  tell_differences(edit page, day, other)
+}
+
+// Owns up to any later naps that couldn't have been taken where they really were.
+fn tell_lost_naps(edit page: Page, day: Day, other: Day, number: NapNumber) {
+  var reasons = List<Text>()
+  for at in number + 1..naps_in_a_day {
+    if other.naps[at] != day.naps[at] {
+      reasons.push("At {clock_text(time_of_nap(at))}, {why_not_free(day.naps[at])}.")
+    }
+  }
+
+  if reasons.is_empty() { return }
+  hours = if reasons.size == 1 { "that hour" } else { "those hours" }
+  page.paragraph("{reasons.join(" ")} You would have spent {hours} in the basket too.")
+}
+
+fn why_not_free(spot: Spot) -> Text {
+  match spot {
+    :on(thing) => "somebody would have got {thing.label} already"
+    :knees(who) => "{who.label} wouldn't have been sitting down"
+    :basket => panic("the basket is always free")
+  }
 }
 
 fn tell_differences(edit page: Page, day: Day, other: Day) {

@@ -1,4 +1,4 @@
-import ./example_days { perfect_day, whole_day }
+import ./example_days { perfect_day, picked_day, whole_day }
 import ./house { Spot }
 
 fn what_if(day: Day, first: NapCount) -> Text {
@@ -38,4 +38,38 @@ test "a suitcase that the cat lay on until supper hasn't been unpacked" {
   morning: List<Spot> = [:on(:coat), :on(:newspaper), :on(:recipe_book)]
   day = whole_day(morning + List.filled(4, Spot.basket) + List.filled(3, Spot.on(:suitcase)))
   expect what_if(day, 0).contains("Albert's suitcase staying leaving")
+}
+
+fn without(day: Day, number: NapNumber) -> Text {
+  var page = Page.new()
+  tell_without(edit page, day, number)
+  page.prose()
+}
+
+test "one nap is shown by itself, with the later ones still doing their work" {
+  prose = without(perfect_day(), 1)
+  expect prose.starts_with(
+    "Suppose that you had spent just your 9:00 nap in the basket. 9:30 Albert"
+  )
+  expect prose.contains("Nell's cello kept kept Albert's suitcase staying leaving")
+}
+
+test "later naps that couldn't have been taken are owned up to, and get no sun" {
+  boots = without(whole_day(List.filled(3, Spot.on(:boots))), 0)
+  expect boots.contains(
+    "nap in the basket. At 9:00, somebody would have got the boots already. You would have spent that hour in the basket too. 8:00 Albert"
+  )
+
+  knees = without(whole_day([Spot.basket, :basket] + List.filled(3, Spot.knees(:albert))), 2)
+  expect knees.contains(
+    "At 11:00, Albert wouldn't have been sitting down. At 12:00, Albert wouldn't have been sitting down. You would have spent those hours in the basket too."
+  )
+
+  paper = without(whole_day([:basket, :on(:newspaper), :on(:newspaper)]), 1)
+  expect paper.contains("At 10:00, somebody") and paper.contains("Hours of sun 2 0")
+}
+
+test "after their first sentences, without 5 and what if 5 say the same" (picks: [u8; 10]) {
+  day = picked_day(picks)
+  expect without(day, 9).cut('.').1 == what_if(day, 9).cut('.').1
 }

@@ -10,6 +10,8 @@ import ./house { Spot, sunlit_room }
 import ./narration
 import ./page { Page, capitalized, clock_text, listed }
 
+const too_early = "It's too early to wonder. Ask after supper."
+
 pub type Game { pub readonly day: Day, pub readonly is_finished: Bool = false }
 
 pub fn Game.new() -> Game { Game { day: Day.new() } }
@@ -87,7 +89,12 @@ fn Game.obey(edit self, command: Command) -> Page {
     :what_if(first) => if @day.is_over() {
       comparison.tell_what_if(edit page, @day, first)
     } else {
-      page.paragraph("It's too early to wonder. Ask after supper.")
+      page.paragraph(too_early)
+    }
+    :without(number) => if @day.is_over() {
+      comparison.tell_without(edit page, @day, number)
+    } else {
+      page.paragraph(too_early)
     }
     :hint(none) => hints.tell_standings(edit page, @day)
     :hint(some(goal)) => hints.tell_hint(edit page, @day, goal)
@@ -179,6 +186,7 @@ fn tell_help(edit page: Page) {
   page.hang("  look        ", "see the choices again")
   page.hang("  what if     ", "after supper, compare the day with one in the basket")
   page.hang("  what if 2   ", "the same, going to the basket at two o'clock")
+  page.hang("  without 9   ", "the same, with just the nine o'clock nap in the basket")
   page.hang("  hint        ", "see what's safe, lost or still open; takes no time")
   page.hang("  hint Ruth   ", "where to sleep for Ruth's sake, or anyone else's")
   page.hang("  hint all    ", "where to sleep for a happy ending")

@@ -38,6 +38,16 @@ test "what if can be asked only afterward, and as often as you like" {
   expect reply(day + ["what if 9", "what if"]) == reply(day + ["what if"])
 }
 
+test "without can be asked only afterward, and doesn't repeat the prompt" {
+  expect reply(baskets(each(0..10)) + ["without 8"])
+    == "It's too early to wonder. Ask after supper."
+  expect reply(baskets(10) + ["without 2pm"])
+    == "You did sleep in the basket at 2:00. This is what happened."
+  expect reply(["coat"] + baskets(9) + ["without 8"]).ends_with("It doesn't bear thinking about.")
+}
+
+expect reply(["help"]).contains(" without 9 ")
+
 test "the menu says who wants each spot" {
   expect reply(["look"]).contains("1 the coat wanted by Martin 2 the boots wanted by Albert")
   expect reply(baskets(2)).contains("Albert's knees Albert will want to get up")
@@ -81,6 +91,15 @@ test "going back leaves the game that the earlier naps alone would have" (
     } else {
       expect game == played and answer == "You haven't slept that far."
     }
+  }
+}
+
+test "asking without leaves the game as it was" (picks: [u8; 10]) {
+  played = game_after(picked_day(picks).naps[..each(3, 10)])
+  var game = copy played
+  for o_clock in 7..=18 {
+    _ = game.respond("without {o_clock}")
+    expect game == played
   }
 }
 
