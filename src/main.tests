@@ -29,7 +29,7 @@ test "the only option is --help" with scenarios {
 // Sessions that the owner wrote out, from after the opening. The player's lines begin with "> ".
 const transcripts: [(Str, Str)] = embed "transcripts/"
 
-test "hints and going back are laid out exactly as in the owner's sessions" with scenarios {
+test "every answer is laid out exactly as in the owner's sessions" with scenarios {
   set_time_limit(120s)
   (_, transcript) = each(transcripts)
   var typed = "", printed = Game.new().opening().lines.join("\n") + "\n\n"
