@@ -105,6 +105,18 @@ test "every hour and every evening can be told, and fits the page" {
   })
 }
 
+// The report has no words for more sun. Only knees could bring it, since things stay in their
+// rooms.
+test "going without a nap never gets the cat more sun" {
+  set_time_limit(120s)
+  each_situation(day => {
+    if day.cat() is not :knees(_) { return }
+    for number in 0..day.naps.size {
+      expect day.without_nap(number).hours_of_sun() <= day.hours_of_sun()
+    }
+  })
+}
+
 test "what's said in town agrees with how the day ends" {
   set_time_limit(120s)
   each_situation(day => {

@@ -1,5 +1,8 @@
-// Checks the answer to "what if" by playing the other day, using only what's typed and printed.
+// Checks the answers to "what if" and "without" by playing the other day, using only what's typed
+// and printed.
+import ./cat_words { spot_label }
 import ./game { Game }
+import ./page { Page }
 import ./reader { Entry, entries }
 
 // A finished game, what it told along the way, and what it said of the last hour and the evening.
@@ -101,6 +104,21 @@ fn expected_table(ours: Played, theirs: Played) -> Text {
   rows.map(row => "{row} {ours.verdict(row)} {theirs.verdict(row)}").join(" ")
 }
 
+fn expect_true_report(answer: Page, ours: Played, theirs: Played) {
+  prose = answer.prose()
+  lost = ours.talks_not_in(theirs)
+  gained = theirs.talks_not_in(ours)
+  is_as_sunny = ours.verdict("Hours of sun") == theirs.verdict("Hours of sun")
+  sun = if is_as_sunny { "just as much" } else { "less" }
+  expect entries(answer).map(entry => "{entry.clock} {entry.text.cut_text(", about ").0}")
+    == theirs.doings_not_in(ours) + lost + gained
+  expect lost.is_empty() or prose.contains("would never have happened: {lost[0]}")
+  expect gained.is_empty() or prose.contains("would have happened, but for you: {gained[0]}")
+  expect prose.contains(
+    "As it was In the basket {expected_table(ours, theirs)} You would have had {sun} sun"
+  )
+}
+
 fn expect_true_answers(lines: [Text]) {
   ours = play(lines)
   for naps_kept, o_clock in [8, 9, 10, 11, 12, 1, 2, 3, 4, 5] {
@@ -114,18 +132,8 @@ fn expect_true_answers(lines: [Text]) {
       continue
     }
 
-    lost = ours.talks_not_in(theirs)
-    gained = theirs.talks_not_in(ours)
-    is_as_sunny = ours.verdict("Hours of sun") == theirs.verdict("Hours of sun")
-    sun = if is_as_sunny { "just as much" } else { "less" }
     expect prose.starts_with("Suppose that you had slept in the basket {span}.")
-    expect entries(answer).map(entry => "{entry.clock} {entry.text.cut_text(", about ").0}")
-      == theirs.doings_not_in(ours) + lost + gained
-    expect lost.is_empty() or prose.contains("would never have happened: {lost[0]}")
-    expect gained.is_empty() or prose.contains("would have happened, but for you: {gained[0]}")
-    expect prose.contains(
-      "As it was In the basket {expected_table(ours, theirs)} You would have had {sun} sun"
-    )
+    expect_true_report(answer, ours, theirs)
   }
 }
 
@@ -138,4 +146,43 @@ test "what if tells the truth about the perfect day" {
     "coat newspaper recipe letter typewriter wireless jigsaw cardigan stay boots".words()
       .map(word => copy word)
   )
+}
+
+// What to type for the same day without this nap, going to the basket if a thing has been taken.
+// It's none if a nap is refused for another reason, since that may only be for want of sun.
+fn lines_without(ours: Played, number: Int) -> List<Text>? {
+  var game = Game.new(), lines = List<Text>()
+  for at, nap in ours.game.day.naps {
+    var line: Text = if at == number { "basket" } else { spot_label(nap) }
+    if game.respond(line).prose().starts_with("Somebody has got") {
+      line = "basket"
+      _ = game.respond(line)
+    }
+
+    if game.day.naps.size == at { return none }
+    lines.push(line)
+  }
+
+  lines
+}
+
+test "without, at any hour, tells what really comes of the basket for that hour" (picks: [u8; 10]) {
+  ours = play(choices(picks))
+  for number, o_clock in [8, 9, 10, 11, 12, 1, 2, 3, 4, 5] {
+    theirs = play(lines_without(ours, number) else continue)
+    var game = copy ours.game
+    answer = game.respond("without {o_clock}")
+    prose = answer.prose()
+    if theirs.game.day == ours.game.day {
+      expect prose == "You did sleep in the basket at {o_clock}:00. This is what happened."
+      continue
+    }
+
+    expect prose.starts_with("Suppose that you had spent just your {o_clock}:00 nap in the basket.")
+    expect_true_report(answer, ours, theirs)
+    for later in number + 1..10 {
+      expect prose.contains("At {(later + 7) % 12 + 1}:00, ")
+        == (theirs.game.day.naps[later] != ours.game.day.naps[later])
+    }
+  }
 }
