@@ -39,6 +39,13 @@ pub fn tell_what_if(edit page: Page, day: Day, first: NapCount) {
 pub fn tell_without(edit page: Page, day: Day, number: NapNumber) {
   require day.is_over()
 
+  // The day that's reported is the one without that nap, unless it was in the basket anyway.
+  claim before tell_differences(_, played, supposed) {
+    played == day and supposed == day.without_nap(number)
+  }
+
+  claim tell_differences.calls.size == if day.naps[number] == :basket { 0 } else { 1 }
+
   time = clock_text(time_of_nap(number))
   if day.naps[number] == :basket {
     page.paragraph("You did sleep in the basket at {time}. This is what happened.")

@@ -145,6 +145,8 @@ pub fn Day.in_basket_from(self, first: NapCount) -> Day {
 
 // Whether the cat could lie down here, sun or no sun, without disturbing anybody.
 fn is_free(spot: Spot, household: Household) -> Bool {
+  claim result == (spot == :basket or any room: Room { is_free_in(room, spot, household) })
+
   match spot {
     :basket => true
     :on(thing) => not Who.all.any(who => household.person(who).has_in_hand(thing))
@@ -157,6 +159,12 @@ fn is_free(spot: Spot, household: Household) -> Bool {
 // too.
 pub fn Day.without_nap(self, number: NapNumber) -> Day {
   require number < @naps.size
+  claim result.naps.size == @naps.size
+  claim result.naps[..number] == @naps[..number] and result.naps[number] == :basket
+  claim every at in number + 1..@naps.size {
+    result.naps[at]
+      == if is_free(@naps[at], result.as_of(at).household()) { @naps[at] } else { :basket }
+  }
 
   var other = @as_of(number)
   other.naps.push(:basket)
@@ -176,6 +184,37 @@ pub proof fn days_differ_only_through_the_cat(a: Day, b: Day, half: Size) {
   }
 
   if half > 0 { days_differ_only_through_the_cat(a, b, half - 1) }
+}
+
+// Until the hour that's named, going without a nap changes nothing.
+pub proof fn nothing_differs_before_the_missing_nap(day: Day, number: NapNumber, half: Size) {
+  require half / 2 < number < day.naps.size
+  claim if day.without_nap(number) returns other
+      and day.scenes() returns ours
+      and other.scenes() returns theirs {
+    ours[half] == theirs[half]
+  }
+
+  if day.without_nap(number) returns other { days_differ_only_through_the_cat(day, other, half) }
+}
+
+// "without 5" and "what if 5" suppose the same day.
+pub proof fn going_without_the_last_nap_is_going_to_the_basket(day: Day) {
+  require day.is_over()
+  claim if day.without_nap(naps_in_a_day - 1) returns other {
+    other == day.in_basket_from(naps_in_a_day - 1)
+  }
+}
+
+// A cat that lies down where it's free interrupts nobody: whoever is in the middle of an errand
+// carries on with it, and whoever is under the cat stays sitting in a room.
+pub proof fn a_free_spot_interrupts_nobody(before: Household, spot: Spot, who: Who) {
+  require is_free(spot, before)
+  claim if Scene.new(before, spot) returns scene {
+    (not before.person(who).has_begun or scene.acts[Int(who)].deed == :carries_on)
+      and (spot != :knees(who)
+        or (scene.after.person(who).is_seated and scene.after.person(who).place != :town))
+  }
 }
 
 pub fn Day.hours_of_sun(self) -> Int {

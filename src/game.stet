@@ -73,6 +73,15 @@ fn Game.obey(edit self, command: Command) -> Page {
     any comparison.tell_what_if(answer, _, _) returned _ { result == answer }
   }
 
+  // So is "without".
+  claim before comparison.tell_without(_, day, number) {
+    command == :without(number) and day == old @day and day.is_over()
+  }
+
+  claim if command is :without(_) and @day.is_over() {
+    any comparison.tell_without(answer, _, _) returned _ { result == answer }
+  }
+
   // A hint is about the day that's being played, and the goal that was asked about.
   claim before hints.tell_standings(_, day) { command == :hint(none) and day == old @day }
   claim before hints.tell_hint(_, day, goal) { command == :hint(goal) and day == old @day }
