@@ -5,7 +5,7 @@ import ./errand_words { doing_line }
 import ./evening { supper_of }
 import ./house { Spot }
 import ./matters { Matter, Outcome }
-import ./page { Page, clock_text }
+import ./page { Page, clock_text, listed }
 import ./scenes { Scene }
 import ./talks { Talk }
 
@@ -60,15 +60,19 @@ pub fn tell_without(edit page: Page, day: Day, number: NapNumber) {
 
 // Owns up to any later naps that couldn't have been taken where they really were.
 fn tell_lost_naps(edit page: Page, day: Day, other: Day, number: NapNumber) {
-  var reasons = List<Text>()
+  var lost = List<NapNumber>()
   for at in number + 1..naps_in_a_day {
-    if other.naps[at] != day.naps[at] {
-      reasons.push("At {clock_text(time_of_nap(at))}, {why_not_free(day.naps[at])}.")
-    }
+    if other.naps[at] != day.naps[at] { lost.push(at) }
   }
 
-  if reasons.is_empty() { return }
-  hours = if reasons.size == 1 { "that hour" } else { "those hours" }
+  if lost.is_empty() { return }
+  var reasons = List<Text>()
+  for run in lost.chunks_by(at => day.naps[at]) {
+    times = listed(run.map(at => clock_text(time_of_nap(at))))
+    reasons.push("At {times}, {why_not_free(day.naps[run[0]])}.")
+  }
+
+  hours = if lost.size == 1 { "that hour" } else { "those hours" }
   page.paragraph("{reasons.join(" ")} You would have spent {hours} in the basket too.")
 }
 

@@ -62,7 +62,7 @@ test "later naps that couldn't have been taken are owned up to, and get no sun" 
 
   knees = without(whole_day([Spot.basket, :basket] + List.filled(3, Spot.knees(:albert))), 2)
   expect knees.contains(
-    "At 11:00, Albert wouldn't have been sitting down. At 12:00, Albert wouldn't have been sitting down. You would have spent those hours in the basket too."
+    "At 11:00 and 12:00, Albert wouldn't have been sitting down. You would have spent those hours in the basket too."
   )
 
   paper = without(whole_day([:basket, :on(:newspaper), :on(:newspaper)]), 1)

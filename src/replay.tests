@@ -180,8 +180,9 @@ test "without, at any hour, tells what really comes of the basket for that hour"
 
     expect prose.starts_with("Suppose that you had spent just your {o_clock}:00 nap in the basket.")
     expect_true_report(answer, ours, theirs)
+    (opening, rest) = prose.cut_text(" in the basket too.")
     for later in number + 1..10 {
-      expect prose.contains("At {(later + 7) % 12 + 1}:00, ")
+      expect (rest is not none and opening.contains(" {(later + 7) % 12 + 1}:00"))
         == (theirs.game.day.naps[later] != ours.game.day.naps[later])
     }
   }
