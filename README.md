@@ -54,7 +54,7 @@ It reads and prints whole lines, so a day can be piped in:
 
 The proofs hold for any choice of naps. Where one stops, a test takes over. Several of those use *the
 walk*, which makes every move in every situation that a player can reach. Where several days lead to
-one situation, it follows just one of them.
+one situation, it follows just one of them. It doesn't cover those days that only `without` can suppose.
 
 **Nobody uses a thing while the cat is on it.**
 
@@ -98,6 +98,15 @@ one situation, it follows just one of them.
 - Only tested: picking the hour out of what you typed, turning other questions away, and what the
   report says. For the best day and for generated ones, at every hour, the report is checked against
   really playing the other day.
+- Proved: after supper, `without` is likewise answered for your day and the hour that the command names,
+  and asking changes nothing. The other day has the basket at that hour, and is the same as yours until
+  then. Each later nap is where you took it, unless its thing is in use or its knees aren't sitting in
+  a room, and then it's in the basket. Lying down on such a free spot interrupts nobody's errand.
+  `without 5` supposes the same day as `what if 5`, and the same code reports on it.
+- Only tested: again the typed hour and the words, including those about a nap that couldn't be taken,
+  and that the other day never has more sun. For generated days the report is checked against really
+  playing the other day, except where that has a nap out of the sun that no player could get to, or on
+  knees that aren't on offer. There, only the naps and a few examples are checked.
 
 **The cat's only power is choosing where to sleep.**
 
