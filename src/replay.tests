@@ -37,6 +37,7 @@ fn Played.doings_not_in(self, other: Played) -> List<Text> {
     .filter(
       entry => entry.people().size == 1 and not entry.is_obstacle() and not entry.is_set_apart
     )
+    .filter(entry => not entry.has_speech())  // Small talk may name just its speaker.
     .filter(entry => not other.has_told(entry.text))
     .map(entry => "{entry.clock} {entry.text}")
 }
@@ -166,8 +167,8 @@ fn lines_without(ours: Played, number: Int) -> List<Text>? {
   lines
 }
 
-test "without, at any hour, tells what really comes of the basket for that hour" (picks: [u8; 10]) {
-  ours = play(choices(picks))
+fn expect_true_answers_without(lines: [Text]) {
+  ours = play(lines)
   for number, o_clock in [8, 9, 10, 11, 12, 1, 2, 3, 4, 5] {
     theirs = play(lines_without(ours, number) else continue)
     var game = copy ours.game
@@ -186,4 +187,12 @@ test "without, at any hour, tells what really comes of the basket for that hour"
         == (theirs.game.day.naps[later] != ours.game.day.naps[later])
     }
   }
+}
+
+test "without, at any hour, tells what really comes of the basket for that hour" (picks: [u8; 10]) {
+  expect_true_answers_without(choices(picks))
+}
+
+test "without doesn't list small talk among the other doings" {
+  expect_true_answers_without(choices([0, 0, 0, 32, 0, 0, 0, 0, 0, 0]))
 }
