@@ -56,13 +56,15 @@ The proofs hold for any choice of naps. Where one stops, a test takes over. Seve
 walk*, which makes every move in every situation that a player can reach. Where several days lead to
 one situation, it follows just one of them. It doesn't cover those days that only `without` can suppose.
 
+Throughout, a thing counts as *in use* only during an errand that needs it. Nothing proves or tests that
+it's put back afterward, so the cardigan counts as free even once Martin has changed into it.
+
 **Nobody uses a thing while the cat is on it.**
 
-- Proved: nobody does an errand that needs what the cat is on, and an errand whose sentence uses a
-  thing is never given that sentence while the cat is on the thing. That includes the boots, bag or
-  coat that the person it names takes out of doors, mentioned or not.
-- "Uses" goes by the two tables in src/telltales.stet, so a use that's put in quite new words has to be
-  added there.
+- Proved: nobody does an errand that needs what the cat is on, and no errand's sentence shows that
+  thing in use. Going out counts as using the boots, bag or coat that's taken along, mentioned or not.
+- The proof reads a sentence by the lists of words in src/telltales.stet, so it would miss a use that's
+  put in other words.
 - Only tested: that each sentence names the right person, and that no other line of an hour's page,
   outside a conversation or an obstacle, shows the cat's thing in use.
 
@@ -70,12 +72,12 @@ one situation, it follows just one of them. It doesn't cover those days that onl
 
 - Proved: until people find the cat on a thing that they need, in its room, or have to get up from
   under it, they act just as if it were in its basket. Whoever finds it on a thing turns to their
-  fallback. Whoever is under it stays where they are, keeps their plan until its time is up, and then
-  turns to its fallback, or moves on if it has none.
-- Proved: an answer is given just by beginning an errand that takes it to town, and is never taken
-  back. Moving on to an errand that has a second try leads to that try just if the answer is still
-  owed. The fate of the letter, the cello and the suitcase each follows from whether there was an
-  answer, whether there was a talk, and whether the answer had gone by then.
+  fallback. Whoever is under it stays where they are. If that keeps them from an errand, they wait
+  until its time is up, and then turn to its fallback, or move on if it has none.
+- Proved: Ruth, Nell and Albert each give their answer, about the letter, the cello or the suitcase,
+  only by taking it to town, and never take it back. Whoever comes to a second chance tries again just
+  if they still owe the answer. How each of the three ends follows from whether there was an answer,
+  whether there was a talk, and which came first.
 - Only tested: the tables that these rules read. That is, which errands give an answer, which talk
   saves what, that nobody answers twice, and that everyone who misses a first chance comes to a second.
 
@@ -92,16 +94,16 @@ one situation, it follows just one of them. It doesn't cover those days that onl
 **The comparison day differs only through the cat's choices.**
 
 - Proved: after supper, `what if` is answered for the day that you played and the hour that the
-  command names, and each hour of either clock, am or pm, stands for the right nap or for none. The day
-  that it's compared with has your naps up to that hour, and the basket after it. Two days are the same
-  for as long as their naps are.
+  game picks out of your question. Each hour of either clock, am or pm, stands for the right nap or for
+  none. The other day has your naps before that hour, and the basket from then on. Two days are the
+  same for as long as their naps are.
 - Only tested: picking the hour out of what you typed, turning other questions away, and what the
   report says. For the best day and for generated ones, at every hour, the report is checked against
   really playing the other day.
-- Proved: after supper, `without` is likewise answered for your day and the hour that the command names,
+- Proved: after supper, `without` is likewise answered for your day and the hour that's picked out,
   and asking changes nothing. The other day has the basket at that hour, and is the same as yours until
-  then. Each later nap is where you took it, unless its thing is in use or its knees aren't sitting in
-  a room, and then it's in the basket. Lying down on such a free spot interrupts nobody's errand.
+  then. Each later nap is where you took it, or in the basket if, as it begins, the thing is in use or
+  the knees' owner isn't sitting in a room. A nap that's kept interrupts no errand that's under way.
   `without 5` supposes the same day as `what if 5`, and the same code reports on it.
 - Only tested: again the typed hour and the words, including those about a nap that couldn't be taken,
   and that the other day never has more sun. For generated days the report is checked against really
