@@ -49,3 +49,60 @@ In the inputs below, each word of a day is typed on its own line.
   so. After `basket basket Albert`, and `stay` seven times, `without 10` gives up the naps from 11:00
   to 1:00. The cat is then back on his knees from 2:00, out of the sun, and so his suitcase is "still
   packed". No player could play that day.
+
+## 2027-01-08, at ffb2e44
+
+The code hasn't changed since the review above, so its two bugs still stand. This one looked mostly at
+whether the story agrees with itself, and at `listen`. Tried:
+
+- Every move in each of the 2,147 situations that a player can reach before supper, through the built
+  program. `listen`, the menu's notes on who wants a spot, and the reason for refusing each other spot
+  all agreed with a separate model that shares the program's tables. Nothing panicked.
+- The same moves again for each different set of earlier sentences, out of about thirty that might
+  clash, making 25,000 in all. I looked among them for eighteen likely contradictions.
+- In the model alone, `without` at every hour of all 6,303,852 days. The other day never has more sun.
+- 106,000 reports on random days, looking for a false "Nobody would have done anything that they didn't
+  do anyway". The table then differs only through conversations, which the report lists.
+- About 100 typed lines, mostly names of spots. A real terminal with Ctrl-D, Windows line ends, a
+  closed input and a full disk. 3,000 rounds of a nap, `hint`, `listen` and `back`, with steady memory.
+
+In the inputs below, each word of a day is typed on its own line.
+
+### Bugs, worst first
+
+Both are small slips in the story. Neither changes a goal, a hint or the table.
+
+**1. Ruth checks an address that the cat stopped her from copying.**
+
+- Input: `basket` three times, `letter`, and `basket` six times.
+- Right: at 11:30 "Ruth means to copy out the address", but the cat is on the letter, and she cleans
+  the oven instead. She doesn't come back to it until 5:00, so she then has the address still to copy.
+  README.md says that what's told is checked to agree with the earlier part of the day.
+- Seen: "5:00 Ruth goes back to the study, and checks her envelope against the letter, twice." That's
+  the day's first word of an envelope. She posts it at 5:30, without ever having addressed it.
+
+**2. Albert hunts through a suitcase that he has emptied.**
+
+- Input: `boots`, and `stay` nine times.
+- Right: at 3:30 "Albert gets his best suit out of the suitcase, and then everything else", which is how
+  the player learns that he's staying. Nothing is put back, so the suitcase should stay empty.
+- Seen: at 5:00 he "puts on his best suit, and hunts through the suitcase for a tie", as if it were
+  still packed.
+
+### More inputs for the earlier review's bug 2
+
+After the day that it gives, these should be unclear lines too. Neither names an hour.
+
+- `what if I had spent one nap in the basket` is answered for "the basket from 1:00 on".
+- `what if I had stayed up` is answered for "the basket all day".
+
+### For the owner to decide
+
+- `without` can move a nap to another room without saying so. Play
+  `coat bread stay letter stay music stay laundry Ruth stay`, and ask `without 3`. The 4:00 nap was on
+  Ruth's knees, on the sunlit landing. In the other day she's in the study, so the cat goes there, where
+  no player could. The only sign is that two hours of sun are lost for one nap. NOTES.md allows it, but
+  its second open question covers only `stay`, and TICKET.md says "where I really took them".
+- Small talk is repeated word for word. After `basket` four times, `Nell`, `stay` four times and
+  `basket`, "Nell asks Ruth whether limpets have faces" at 3:30, is told, and asks again at 5:30.
+  Rule 4 in NOTES.md says that nobody has the same conversation twice, but may mean only the seven.
