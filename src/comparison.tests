@@ -73,3 +73,10 @@ test "after their first sentences, without 5 and what if 5 say the same" (picks:
   day = picked_day(picks)
   expect without(day, 9).cut('.').1 == what_if(day, 9).cut('.').1
 }
+
+test "a nap on the cardigan is lost once Martin has changed into it" {
+  day = whole_day(List.filled(8, Spot.basket) + List.filled(2, Spot.on(:cardigan)))
+  expect without(day, 8).contains(
+    "At 5:00, somebody would have got the cardigan already. You would have spent that hour in the basket too. 4:00 Martin changes"
+  )
+}
