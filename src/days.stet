@@ -3,6 +3,7 @@
 import ./house {
   Room, Spot, Thing, Time, Who, breakfast_time, half_hour, hour, sunlit_room, supper_time,
 }
+import ./people { Person }
 import ./scenes { Household, Scene }
 import ./talks { Talk }
 
@@ -13,6 +14,19 @@ pub type NapNumber = Int where 0 <= it < naps_in_a_day
 
 pub type Day { pub readonly naps: List<Spot> = [] }
   claim @naps.size <= naps_in_a_day
+  // In any day, whether it's played or supposed, nobody wears what the cat is on.
+  claim every half in 0..2 * @naps.size { not is_worn(@naps[half / 2], @naps, half + 1) }
+
+// How this many half hours of these naps leave somebody. Day's own claim can't ask its scenes.
+spec fn person_after(naps: [Spot], halves: Int, who: Who) -> Person {
+  if not (0 < halves <= 2 * min(naps.size, naps_in_a_day)) { return Person.at_breakfast(who) }
+  half = halves - 1
+  person_after(naps, half, who).act(breakfast_time + half * half_hour, naps[half / 2]).person
+}
+
+spec fn is_worn(spot: Spot, naps: [Spot], halves: Int) -> Bool {
+  spot is :on(thing) and any who: Who { person_after(naps, halves, who).wearing == thing }
+}
 
 pub fn Day.new() -> Day { Day {} }
 
@@ -40,6 +54,14 @@ pub fn Day.scenes(self) -> List<Scene> uses nothing {
   claim every at, scene in result { scene == Scene.new(before_scene(result, at), @naps[at / 2]) }
   claim every at, scene in result { has_only_new_talks(scene, before_scene(result, at)) }
   claim every at, scene in result { scene.after.time == breakfast_time + (at + 1) * half_hour }
+  claim every at, scene in result {
+    every who: Who { scene.after.person(who) == person_after(@naps, at + 1, who) }
+  }
+
+  // Nobody wears what the cat is on.
+  claim every scene in result, who: Who {
+    if scene.cat is :on(thing) { scene.after.person(who).wearing != thing }
+  }
 
   var lived = List<Scene>()
   for half in 0..2 * @naps.size {
@@ -63,6 +85,9 @@ pub proof fn no_talk_is_repeated(day: Day, talk: Talk, earlier: Size, later: Siz
 pub fn Day.household(self) -> Household {
   claim result == before_scene(@scenes(), 2 * @naps.size)
   claim result.time == @time()
+  claim every who: Who {
+    result.person(who) == person_after(@naps, 2 * @naps.size, who)
+  }
 
   @scenes().last()?.after else Household.at_breakfast()
 }
@@ -120,6 +145,7 @@ pub fn Day.sleep(edit self, spot: Spot) -> Bool {
   claim @naps == if result { old @naps + [spot] } else { old @naps }
 
   if @is_over() or not @spots().has(spot) { return false }
+  proof nothing_is_put_on_from_under_the_cat(@naps, spot)
   @naps.push(spot)
   true
 }
@@ -129,6 +155,7 @@ pub fn Day.as_of(self, count: NapCount) -> Day {
   require count <= @naps.size
   claim result.naps == @naps[..count]
 
+  proof people_depend_only_on_earlier_naps(@naps, @naps[..count], 2 * count)
   Day { naps: @naps[..count] }
 }
 
@@ -140,7 +167,9 @@ pub fn Day.in_basket_from(self, first: NapCount) -> Day {
     nap == if at < first { @naps[at] } else { :basket }
   }
 
-  Day { naps: List.filled_by(@naps.size, at => if at < first { @naps[at] } else { :basket }) }
+  naps = List.filled_by(@naps.size, at => if at < first { @naps[at] } else { :basket })
+  proof people_depend_only_on_earlier_naps(@naps, naps, 2 * first)
+  Day { naps }
 }
 
 // Whether the cat could lie down here, sun or no sun, without disturbing anybody.
@@ -167,9 +196,12 @@ pub fn Day.without_nap(self, number: NapNumber) -> Day {
   }
 
   var other = @as_of(number)
+  proof nothing_is_put_on_from_under_the_cat(other.naps, :basket)
   other.naps.push(:basket)
   for at in number + 1..@naps.size {
-    other.naps.push(if is_free(@naps[at], other.household()) { @naps[at] } else { :basket })
+    nap = if is_free(@naps[at], other.household()) { @naps[at] } else { :basket }
+    proof nothing_is_put_on_from_under_the_cat(other.naps, nap)
+    other.naps.push(nap)
   }
 
   other
@@ -215,6 +247,28 @@ pub proof fn a_free_spot_interrupts_nobody(before: Household, spot: Spot, who: W
       and (spot != :knees(who)
         or (scene.after.person(who).is_seated and scene.after.person(who).place != :town))
   }
+}
+
+proof fn people_depend_only_on_earlier_naps(a: [Spot], b: [Spot], halves: Size) {
+  require halves <= 2 * a.size and halves <= 2 * b.size
+  require every at in 0..(halves + 1) / 2 { a[at] == b[at] }
+  claim every count in 0..=halves, who: Who {
+    person_after(a, count, who) == person_after(b, count, who)
+  }
+
+  if halves > 0 { people_depend_only_on_earlier_naps(a, b, halves - 1) }
+}
+
+proof fn nothing_is_put_on_from_under_the_cat(naps: [Spot], spot: Spot) {
+  require naps.size < naps_in_a_day and not is_worn(spot, naps, 2 * naps.size)
+  require every half in 0..2 * naps.size { not is_worn(naps[half / 2], naps, half + 1) }
+  claim every half in 0..2 * naps.size + 2 {
+    not is_worn((naps + [spot])[half / 2], naps + [spot], half + 1)
+  }
+
+  people_depend_only_on_earlier_naps(naps, naps + [spot], 2 * naps.size)
+  prove not is_worn(spot, naps + [spot], 2 * naps.size + 1)
+  prove not is_worn(spot, naps + [spot], 2 * naps.size + 2)
 }
 
 pub fn Day.hours_of_sun(self) -> Int {

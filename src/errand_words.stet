@@ -1,6 +1,6 @@
 // How each errand is told. A line has to read well however the person came to the errand, and
 // whoever else is in the room. There may be nobody, so no line has anyone speak in the house.
-import ./errands { Errand }
+import ./errands { Errand, put_on_by }
 import ./house { Room, Thing }
 import ./people { Act }
 import ./scenes { Scene }
@@ -328,6 +328,12 @@ test "the errands that give an answer are those whose lines say so" {
   answers = ["can't be spared", "YES", "his offer", "takes the room", "needed elsewhere"]
   (errand, line) = each(every_line())
   expect errand.gives_answer() == answers.any(answer => line.contains(answer))
+}
+
+test "whoever is told of as changing into a thing is left wearing it" {
+  (errand, line) = each(every_line())
+  clothes = line.cut_text(" changes into ").1 else ""
+  expect put_on_by(errand) == things_used(clothes, errand.place).first()
 }
 
 test "a line names no room but the one that its errand is in" {

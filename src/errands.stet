@@ -144,6 +144,12 @@ pub fn Errand.needs(self, thing: Thing) -> Bool {
   needs_of(self).any(wanted => wanted.thing == thing)
 }
 
+// What an errand leaves somebody wearing until supper. Anything else is put back when it ends.
+pub table put_on_by(errand: Errand) -> Thing? {
+  :changing => :cardigan
+  else      => none
+}
+
 pub table first_errand(who: Who) -> Errand {
   :ruth   => :porridge
   :martin => :train

@@ -1,6 +1,6 @@
 // What one person does with half an hour. Nothing here knows about the other people or what has
 // been said, so only the cat can bend a plan.
-import ./errands { Errand, first_errand, needs_of, second_try }
+import ./errands { Errand, first_errand, needs_of, put_on_by, second_try }
 import ./house { Place, Spot, Thing, Time, Who, half_hour }
 
 pub type Person {
@@ -10,6 +10,7 @@ pub type Person {
   pub readonly place: Place,
   pub readonly is_seated: Bool = false,
   pub readonly has_answered: Bool = false,
+  pub readonly wearing: Thing? = none,
 }
   claim if @has_begun { @place == @plan.place and @is_seated == @plan.is_seated }
   claim if @has_begun and @plan.gives_answer() { @has_answered }
@@ -43,7 +44,7 @@ spec fn Person.has_moved_on_from(self, errand: Errand) -> Bool {
 
 pub fn Person.at_breakfast(who: Who) -> Person {
   claim result.plan == first_errand(who) and not result.has_begun and not result.has_answered
-  claim result.place == :room(:kitchen) and not result.is_seated
+  claim result.place == :room(:kitchen) and not result.is_seated and result.wearing is none
 
   Person { who, plan: first_errand(who), place: :room(:kitchen) }
 }
@@ -117,6 +118,10 @@ pub fn Person.act(self, now: Time, cat: Spot) -> Act {
     == (@has_answered or (result.deed == :begins and @plan.gives_answer()))
   claim if result.person.has_answered != @has_answered { result.person.place == :town }
 
+  // The cardigan is put on by changing into it, and is never taken off. Nothing else is kept on.
+  claim result.person.wearing
+    == if @plan == :changing and result.uses(:cardigan) { :cardigan } else { @wearing }
+
   errand = @plan
   needs = needs_of(errand)
   is_time_up = now + half_hour >= errand.until
@@ -139,6 +144,7 @@ pub fn Person.act(self, now: Time, cat: Spot) -> Act {
     place: errand.place,
     is_seated: errand.is_seated,
     has_answered: @has_answered or errand.gives_answer(),
+    wearing: put_on_by(errand) else @wearing,
   }
 
   Act {

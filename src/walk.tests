@@ -13,7 +13,8 @@ fn situation(day: Day) -> Text {
   household = day.household()
   people = Who.all.map(who => {
     person = household.person(who)
-    (person.plan, person.has_begun, person.place, person.is_seated, person.has_answered)
+    worn = person.wearing?.name else ""
+    (person.plan, person.has_begun, person.place, person.is_seated, person.has_answered, worn)
   })
 
   said = Talk.all.filter(talk => household.said.has(talk))
