@@ -13,7 +13,7 @@
 
 ## Rules that must always hold
 
-1. Nobody uses a thing while the cat is on it.
+1. Nobody uses a thing while the cat is on it, even in a supposed day. Wearing the cardigan counts.
 2. Nobody moves a sleeping cat: whoever is under it stays where they are.
 3. Nobody changes a plan until they have come to the cat's room and found it in their way.
 4. People talk only when they share a room, small talk included, and nobody has the same
@@ -34,6 +34,8 @@
 - There is no chance in the game: every day starts the same way, and nothing is saved.
 - The cat may settle only in the sunlit room, but may always sleep on where it is, or go to the basket.
 - The cat settles before anyone acts, but can't take a thing that somebody is in the middle of using.
+- Once Martin has changed into his cardigan, he wears it until supper. Every other thing, even the coat
+  or the boots, is free as soon as the errand that needs it has ended.
 - Knees are on offer only when their owner is sitting in the sunlit room.
 - Finding the cat on a thing costs half an hour in that room. The fallback then goes ahead, even if
   the cat has left.
@@ -59,7 +61,7 @@
 - `without` is answered only after supper, and its hour is spelled as for `back`. With no hour, a time
   when no nap begins, or other words, as in `without to 9`, it's an unclear line at any time of day.
 - In the day that `without` supposes, each later nap is taken on the same spot, sun or no sun, unless
-  somebody is then in the middle of using the thing, or the knees' owner isn't sitting down. Such a nap
+  somebody is then using or wearing the thing, or the knees' owner isn't sitting down. Such a nap
   is spent in the basket, and a sentence before the report says when and why.
 - A hint's goal is named by `all`, the person, the thing, or both as in `Ruth's letter`. Anything else,
   even `hint the letter`, is an unclear line.

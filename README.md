@@ -56,13 +56,15 @@ The proofs hold for any choice of naps. Where one stops, a test takes over. Seve
 walk*, which makes every move in every situation that a player can reach. Where several days lead to
 one situation, it follows just one of them. It doesn't cover those days that only `without` can suppose.
 
-Throughout, a thing counts as *in use* only during an errand that needs it. Nothing proves or tests that
-it's put back afterward, so the cardigan counts as free even once Martin has changed into it.
+Throughout, a thing counts as *in use* during an errand that needs it, and the cardigan also from when
+Martin changes into it until supper. Everything else is taken to be put back when its errand ends.
 
 **Nobody uses a thing while the cat is on it.**
 
 - Proved: nobody does an errand that needs what the cat is on, and no errand's sentence shows that
   thing in use. Going out counts as using the boots, bag or coat that's taken along, mentioned or not.
+- Proved: in every day, whether it's played or supposed, nobody wears the cardigan while the cat is on
+  it. Whoever changes into it never takes it off.
 - The proof reads a sentence by the lists of words in src/telltales.stet, so it would miss a use that's
   put in other words.
 - Only tested: that each sentence names the right person, and that no other line of an hour's page,

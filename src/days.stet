@@ -92,12 +92,14 @@ pub fn Day.household(self) -> Household {
   @scenes().last()?.after else Household.at_breakfast()
 }
 
-// The spot is in this room, and is a thing that nobody is using or the knees of somebody sitting.
+// The spot is in this room, and is a thing that nobody is using or wearing, or the knees of
+// somebody sitting.
 spec fn is_free_in(room: Room, spot: Spot, household: Household) -> Bool {
   match spot {
     :basket => false
     :on(thing) => thing.room == room and every who: Who {
       not (household.person(who).has_begun and household.person(who).plan.needs(thing))
+        and household.person(who).wearing != thing
     }
     :knees(who) => household.person(who).place == :room(room) and household.person(who).is_seated
   }
@@ -107,7 +109,7 @@ fn free_spots(room: Room, household: Household) -> List<Spot> {
   claim every spot: Spot { result.has(spot) == is_free_in(room, spot, household) }
 
   things = Thing.all.filter(thing => {
-    thing.room == room and not Who.all.any(who => household.person(who).has_in_hand(thing))
+    thing.room == room and not Who.all.any(who => household.person(who).has_got(thing))
   })
 
   sitters = household.who_is_in(room).filter(who => household.person(who).is_seated)
@@ -178,7 +180,7 @@ fn is_free(spot: Spot, household: Household) -> Bool {
 
   match spot {
     :basket => true
-    :on(thing) => not Who.all.any(who => household.person(who).has_in_hand(thing))
+    :on(thing) => not Who.all.any(who => household.person(who).has_got(thing))
     :knees(who) => household.person(who).is_seated and household.person(who).place != :town
   }
 }

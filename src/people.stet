@@ -49,8 +49,10 @@ pub fn Person.at_breakfast(who: Who) -> Person {
   Person { who, plan: first_errand(who), place: :room(:kitchen) }
 }
 
-// Whether they're in the middle of using this thing, so that the cat can't get at it.
-pub fn Person.has_in_hand(self, thing: Thing) -> Bool { @has_begun and @plan.needs(thing) }
+// Whether they're wearing this thing or in the middle of using it, so that the cat can't get at it.
+pub fn Person.has_got(self, thing: Thing) -> Bool {
+  @wearing == thing or (@has_begun and @plan.needs(thing))
+}
 
 fn Person.take_up(self, errand: Errand) -> Person {
   plan = if @has_answered { errand } else { second_try(errand) else errand }

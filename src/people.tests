@@ -20,7 +20,15 @@ test "Martin goes out in his coat, and keeps it" {
   done = acts(:martin, [:basket, :basket])
   expect done.map(act => act.deed) == [:begins, :carries_on]
   expect done[1].person.place == :town
-  expect done[1].person.has_in_hand(:coat) and not done[1].person.has_in_hand(:boots)
+  expect done[1].person.has_got(:coat) and not done[1].person.has_got(:boots)
+}
+
+test "Martin has the cardigan from when he changes into it until supper" {
+  var spots = basket_until(18)
+  expect acts(:martin, spots).map(act => act.person.has_got(:cardigan))
+    == List.filled(16, false) + List.filled(4, true)
+  spots[16] = :on(:cardigan)
+  expect not acts(:martin, spots).any(act => act.person.has_got(:cardigan))
 }
 
 test "a cat on the coat sends Martin to the shed, even if it then gets off" {
