@@ -2,14 +2,7 @@
 
 ## Open questions about the spec
 
-1. What should `without` do with a later nap that the missing one has made impossible? Sleep on the
-   coat at 8:00 and stay at 9:00: without the first nap, Martin is wearing it in town at nine. The
-   ticket keeps every other nap, but here that would break rules 1, 3 and 6. For now that hour is spent
-   in the basket too, and the answer says so. This comes up in about one question in sixteen, counting
-   over all days.
-2. Should a nap that was only on offer as `stay` be kept, once the nap before it is gone? No player
-   could go from the basket to a spot that the sun has left. But it breaks none of the rules below, so
-   for now it's kept, as the ticket says.
+None.
 
 ## Rules that must always hold
 
@@ -33,7 +26,6 @@
 
 - There is no chance in the game: every day starts the same way, and nothing is saved.
 - The cat may settle only in the sunlit room, but may always sleep on where it is, or go to the basket.
-- The cat settles before anyone acts, but can't take a thing that somebody is in the middle of using.
 - Once Martin has changed into his cardigan, he wears it until supper. Every other thing, even the coat
   or the boots, is free as soon as the errand that needs it has ended.
 - Knees are on offer only when their owner is sitting in the sunlit room.
@@ -60,9 +52,6 @@
   or later goes unmentioned.
 - `without` is answered only after supper, and its hour is spelled as for `back`. With no hour, a time
   when no nap begins, or other words, as in `without to 9`, it's an unclear line at any time of day.
-- In the day that `without` supposes, each later nap is taken on the same spot, sun or no sun, unless
-  somebody is then using or wearing the thing, or the knees' owner isn't sitting down. Such a nap
-  is spent in the basket, and a sentence before the report says when and why.
 - A hint's goal is named by `all`, the person, the thing, or both as in `Ruth's letter`. Anything else,
   even `hint the letter`, is an unclear line.
 - A hint for an open goal names every spot that wouldn't lose it, in menu order, or says that anywhere

@@ -37,9 +37,13 @@ A day is ten naps, from eight until six. Each hour you're offered the spots in t
 | `back 11` or `go back to eleven` | take back the eleven o'clock nap, and all later ones |
 | `again`, `help`, `quit` | start over, list the commands, or leave |
 
+The cat settles before anyone acts. So you can take a thing that somebody is just about to use, but not
+one that they're already using or wearing, nor the knees of somebody who is only about to sit down.
+
 `without` shows what one nap did by itself, since your other naps stay where you took them. Now and
-then one of them can't, because somebody would have been using the thing, or wouldn't have been sitting
-down. That hour goes to the basket too, and you're told so.
+then a later one is impossible as its hour begins, because somebody would have got the thing already, or
+wouldn't have been sitting down. That hour goes to the basket too, and you're told so. A nap that's
+merely out of the sun is kept, and one on knees follows their owner to any room.
 
 Four things can be put right by supper: Martin's job, Ruth's letter, Nell's cello and Albert's suitcase.
 A happy ending is all four in one day. Each of these five goals is *safe* if every way of finishing the

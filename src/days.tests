@@ -48,6 +48,14 @@ test "a later nap is kept even where the sun has gone" {
   expect day.without_nap(2).naps[..4] == [:on(:bag), :on(:bread_bin), :basket, :on(:bread_bin)]
 }
 
+test "a later nap on knees follows their owner to another room" {
+  morning: List<Spot> = [:on(:coat), :on(:bread_bin), :on(:bread_bin), :on(:letter), :on(:letter)]
+  day = begun_with(morning + [Spot.on(:music), :on(:music), :on(:laundry), :knees(:ruth)])
+  other = day.without_nap(7)
+  expect day.household().person(:ruth).place == :room(:landing)
+  expect other.cat() == :knees(:ruth) and other.household().person(:ruth).place == :room(:study)
+}
+
 test "a later nap is spent in the basket for just as long as its thing is in use" {
   // Albert has his boots on from eight until half past nine.
   day = whole_day(List.filled(3, Spot.on(:boots)))
