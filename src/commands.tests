@@ -55,6 +55,18 @@ test "a question that can't be answered isn't taken for one that can" {
   expect typed("what if {asked}") == :unclear
 }
 
+test "a question about one nap, or about staying put, isn't answered as one about the basket" {
+  asked = each(
+    "I had spent just my 9:00 nap in the basket",
+    "I had slept in the basket only at 9",
+    "I had spent one nap in the basket",
+    "2 only",
+    "I had stayed at 9",
+    "I had stayed up",
+  )
+  expect typed("what if {asked}") == :unclear
+}
+
 test "the question can be put in ordinary words" {
   whole_day = each(
     "I'd just stayed in my basket all day instead",
