@@ -125,6 +125,57 @@ test "no unknown word in a question is passed over" (number: u16) {
   expect typed("what if {words.join(" ")}") == :unclear
 }
 
+const openings: List<Str> = ["what if", "what would have happened"]
+
+// Each has the nap that it names.
+const some_hours: List<(Str, NapNumber)> = [
+  ("8", 0),
+  ("9:00", 1),
+  ("one", 5),
+  ("two o'clock in the afternoon", 6),
+  ("4pm", 8),
+]
+
+test "with no word of the basket, a question may add only an hour" {
+  set_time_limit(120s)
+  opening = each(openings)
+  (time, nap) = each(some_hours)
+  known: List<Text> = idle_words + ["", "to sleep", "for the", "one had", "from at", "on on"]
+  for before in known {
+    for after in known {
+      expect typed("{opening} {before} {after}")
+        == if before == "" and after == "" { :what_if(0) } else { :unclear }
+
+      // "oclock" is part of the hour.
+      is_only_an_hour =
+        before is "" | "from" | "at" and after is "" | "oclock" | "on" | "onward" | "onwards"
+      expect typed("{opening} {before} {time} {after}")
+        == if is_only_an_hour { :what_if(nap) } else { :unclear }
+    }
+  }
+}
+
+expect typed(each("what would", "what would happen", "what would have 2")) == :unclear
+
+test "a question about the basket is answered unless it singles out an hour" (picks: List<u8>) {
+  padding = picks.map(pick => idle_words[Int(pick) % idle_words.size])
+  for extra in ["", "just", "only", "nap"] {
+    words = padding + [extra]
+    is_singled_out = words.has("just") or words.has("only") or words.has("nap")
+    for opening in openings {
+      for basket in ["in the basket", "to basket"] {
+        question = "{opening} {words.join(" ")} {basket}"
+        expect typed(question) == :what_if(0)
+        for (time, nap) in some_hours {
+          expected: Command = if is_singled_out { :unclear } else { :what_if(nap) }
+          expect typed("{question} at {time}") == expected
+          expect typed("{opening} {time} {basket} {words.join(" ")}") == expected
+        }
+      }
+    }
+  }
+}
+
 test "back may name an hour, and its number is never a count of naps" {
   expect typed(each("back", "Go back!", "undo")) == :back(none)
   expect typed(each("back 1", "back one", "go back to 1 oclock")) == :back(5)

@@ -38,6 +38,10 @@ test "what if can be asked only afterward, and as often as you like" {
   expect reply(day + ["what if 9", "what if"]) == reply(day + ["what if"])
 }
 
+test "a question that isn't answered is ignored at any time of day" {
+  expect reply(baskets(each(0..=10)) + ["what if 2 only"]).starts_with("You ignore that")
+}
+
 test "without can be asked only afterward, and doesn't repeat the prompt" {
   expect reply(baskets(each(0..10)) + ["without 8"])
     == "It's too early to wonder. Ask after supper."
