@@ -45,9 +45,9 @@ None.
   only in a later half hour. Albert talks to Ruth only after talking to Nell.
 - Ruth, Nell and Albert each give up something when they take their answer to town, unless the right
   conversation came first. Whoever misses their first chance to go has one more, late in the day.
-- `what if` is answered only after supper, for the basket, all day or from an hour when a nap begins.
-  The hour may be in figures or words. A question about anything else, such as `9pm`, `2.30` or the
-  coat, or with a word that the game doesn't know, is ignored like any other unclear line.
+- The hour of a `what if` may be in figures or words, and has to be one when a nap begins, so `9pm` and
+  `2.30` make an unclear line. Before supper, a question that would be answered is told that it's too
+  early, and any other is an unclear line.
 - `what if` lists the errands and conversations that your day never had. One that merely comes earlier
   or later goes unmentioned.
 - `without` is answered only after supper, and its hour is spelled as for `back`. With no hour, a time

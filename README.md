@@ -37,6 +37,18 @@ A day is ten naps, from eight until six. Each hour you're offered the spots in t
 | `back 11` or `go back to eleven` | take back the eleven o'clock nap, and all later ones |
 | `again`, `help`, `quit` | start over, list the commands, or leave |
 
+`what if` always supposes the basket, all day or from some hour on. It answers two kinds of question,
+and ignores any other:
+
+- A bare `what if` or `what would have happened`, or one that adds only an hour. The hour may have
+  "from" or "at" before it, and "on", "onward" or "onwards" after it.
+- One that names the basket, in words that the game knows, unless it has an hour along with "just",
+  "only" or "nap".
+
+That rule goes by the words, and not by their sense. So `what if I had slept in the basket at 9` is
+answered for 9:00 on, even if you meant one nap, while `what if I'd just stayed in the basket from 2` is
+ignored. An answer's first sentence says which day it supposes. For one nap, ask `without`.
+
 The cat settles before anyone acts. So you can take a thing that somebody is just about to use, but not
 one that they're already using or wearing, nor the knees of somebody who is only about to sit down.
 

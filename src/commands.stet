@@ -85,13 +85,36 @@ const half_endings: List<(Str, Half)> = [
   ("afternoon", :pm),
 ]
 
-// All that isn't idle has to name an hour, so that no other question gets this one's answer.
 fn what_if(words: [Text]) -> Command {
+  first = if words.has("basket") { basket_question(words) } else { bare_question(words) }
+  :what_if(first else return :unclear)
+}
+
+// Reads a question that names the basket. All that isn't idle has to name an hour.
+fn basket_question(words: [Text]) -> NapNumber? {
   var question = " {words.join(" ")} "
   for phrase in idle_phrases { question = question.replace(" {phrase} ", " ") }
   time = words_of(question).filter(word => not idle_words.has(word)).join(" ")
-  if time == "" { return :what_if(0) }
-  :what_if(nap_named(time) else return :unclear)
+  if time == "" { return 0 }
+
+  // Along with an hour, these may mean that one nap, and the answer is for the rest of the day.
+  if words.any(word => word is "just" | "only" | "nap") { return none }
+  nap_named(time)
+}
+
+// Reads a question that doesn't name the basket, and so may add nothing but an hour.
+fn bare_question(words: [Text]) -> NapNumber? {
+  var added = match words {
+    ["what", "if", ..] => words[2..]
+    ["what", "would", "have", "happened", ..] => words[4..]
+    else => return none
+  }
+
+  if added.is_empty() { return 0 }
+  if added is ["from" | "at", ..] { added = added[1..] }
+  if added is [.., "on" | "onward" | "onwards"] { added = added[..added.size - 1] }
+  if added is [.., "in" | "the"] { return none }  // An hour may contain these, but not end in one.
+  nap_named(time_in(added))
 }
 
 // These may follow an hour, as in "two o'clock in the afternoon". The other idle words of "what if"

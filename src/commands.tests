@@ -140,7 +140,8 @@ test "with no word of the basket, a question may add only an hour" {
   set_time_limit(120s)
   opening = each(openings)
   (time, nap) = each(some_hours)
-  known: List<Text> = idle_words + ["", "to sleep", "for the", "one had", "from at", "on on"]
+  var known = idle_words.filter(word => word != "basket")
+  known.extend(["", "to sleep", "for the", "one had", "from at", "on on"])
   for before in known {
     for after in known {
       expect typed("{opening} {before} {after}")
