@@ -73,3 +73,10 @@ test "Ruth can't go to the post office while the cat is in her bag" {
   expect told(List.filled(5, Spot.on(:bag)))
     .contains("12:00 Ruth means to post her answer, and comes for the shopping bag.")
 }
+
+test "Ruth addresses an envelope at five, having been kept from it at half past eleven" {
+  naps = List.filled(3, Spot.basket) + [Spot.on(:letter)] + List.filled(6, Spot.basket)
+  expect told(naps).contains(
+    "Ruth goes back to the study, addresses a clean envelope, and checks it against the letter, twice."
+  )
+}
