@@ -39,6 +39,47 @@ test "nobody goes back to a room that they haven't been in" {
   })
 }
 
+// Visits each errand's line, along with all that this person has been told of as doing before it.
+fn each_doing(who: Who, visit: fn(Str, Str)) {
+  each_route(who, day => {
+    var earlier = ""
+    for at, scene in day.scenes() {
+      line = doing_line(scene.acts[Int(who)], scene.said_before()) else continue
+      if at / 2 == day.naps.size - 1 { visit(line, earlier) }
+      earlier.add("{line} ")
+    }
+  })
+}
+
+// Words that take something for granted, and the words that can make it so.
+const premises: List<(Who, Str, List<Str>)> = [
+  (:ruth, "envelope", ["address onto an envelope", "addresses a clean envelope"]),
+  (:ruth, " post", ["address onto an envelope", "addresses a clean envelope"]),
+  (:martin, "in a mackintosh", ["look for his old mackintosh"]),
+  (:martin, "lets himself in", ["leaves for the office"]),
+  (:nell, "carries the cello", ["Nell plays", "polishes the cello", "for the cello"]),
+  (:albert, "in his best suit", ["gets his best suit out", "puts on his best suit"]),
+]
+
+test "no errand takes for granted something that was never done" {
+  set_time_limit(120s)
+  who = each(Who.all)
+  theirs = premises.filter(premise => premise.0 == who)
+  var met = Set<Text>(), unfounded = Set<Text>()
+  each_doing(who, (line, earlier) => {
+    for (_, phrase, deeds) in theirs {
+      if not line.contains(phrase) { continue }
+      met.add(phrase)
+      if not deeds.any(deed => earlier.contains(deed) or line.contains(deed)) {
+        unfounded.add(line)
+      }
+    }
+  })
+
+  expect unfounded.keys() == []
+  expect met.size == theirs.size
+}
+
 // Words that show a secret being kept or a sacrifice being made, and the talk that ends it.
 const pretences: List<(Talk, List<Str>)> = [
   (:job, ["for the office", "come home", "coming home", "as quietly", "very low", "five office"]),
