@@ -103,7 +103,7 @@ fn usual_words(errand: Errand) -> Words {
     )
     :address_again => words(
       "try the letter again",
-      "Ruth goes back to the study, and checks her envelope against the letter, twice.",
+      "Ruth goes back to the study, addresses a clean envelope, and checks it against the letter, twice.",
     )
     :last_post => words(
       "catch the last post",

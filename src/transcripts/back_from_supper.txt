@@ -241,8 +241,8 @@ It's 5:00. The sun is in the hall. Where will you sleep?
 
 You remain in the basket. Events are left to themselves.
 
- 5:00  Ruth goes back to the study, and checks her envelope against the
-         letter, twice.
+ 5:00  Ruth goes back to the study, addresses a clean envelope, and checks
+         it against the letter, twice.
        Martin goes to the Plough, to make half a pint last.
        Nell sits at the parlour window, fingering a tune on her arm.
        Albert puts on his boots, and goes to say good night to the
@@ -343,8 +343,8 @@ You pour yourself into one boot, and put the remainder on the other.
 
  5:00  Albert means to shut up the shed, and comes for the boots. He
          contemplates you for some time, in his socks.
-       Ruth goes back to the study, and checks her envelope against the
-         letter, twice.
+       Ruth goes back to the study, addresses a clean envelope, and checks
+         it against the letter, twice.
        Martin goes to the Plough, to make half a pint last.
        Nell sits at the parlour window, fingering a tune on her arm.
 
