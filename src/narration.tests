@@ -80,3 +80,9 @@ test "Ruth addresses an envelope at five, having been kept from it at half past 
     "Ruth goes back to the study, addresses a clean envelope, and checks it against the letter, twice."
   )
 }
+
+test "Nell asks only once whether limpets have faces" {
+  naps = List.filled(4, Spot.basket) + List.filled(5, Spot.knees(:nell)) + [Spot.basket]
+  expect told(naps[..8]).contains("whether limpets have faces")
+  expect told(naps).ends_with("5:30 Ruth moves saucepans about in the kitchen.")
+}
