@@ -1,12 +1,15 @@
 // Checks that what the player is told agrees with what came earlier in the same day.
 import ./cat_words { settling_line }
 import ./comparison
+import ./days { Day }
 import ./errand_words { doing_line }
 import ./evening
+import ./example_days { picked_day }
 import ./forecast
 import ./house { Room, Who }
 import ./narration
-import ./page { Page }
+import ./page { Page, clock_text }
+import ./reader { Entry, entries }
 import ./talks { Talk }
 import ./walk { each_route, each_situation }
 
@@ -137,4 +140,62 @@ test "the day is summed up only by things that were done in it" {
     expect grounds.filter(((said, ground)) => summary.contains(said) and not done.contains(ground))
       == []
   })
+}
+
+// Words from the line for two people who are alone with no conversation to have.
+fn small_talk_cue(a: Who, b: Who, said: [Talk]) -> Str {
+  match (a, b) {
+    (:ruth, :martin) => if said.has(:job) { "bumps his head" } else { "how things are" }
+    (:ruth, :albert) => if said.has(:burden) { "picks a thread" } else { "looks like rain" }
+    (:ruth, :nell) => "limpets have faces"
+    (:martin, :nell) => "leans on Martin"
+    (:martin, :albert) => "side by side"
+    (:nell, :albert) => "hums a bar"
+    else => panic("a room's people are listed in order")
+  }
+}
+
+// Each cue that comes up in this day, with the first time that it does.
+fn small_talk_due(day: Day) -> Map<Text, Text> {
+  lived = day.scenes()
+  var due = Map<Text, Text>()
+  for at, scene in lived {
+    for room in Room.all {
+      [a, b] = scene.after.who_is_in(room) else continue
+      if at > 0 and lived[at - 1].after.who_is_in(room) == [a, b] { continue }
+      if scene.talks.any(talk => talk.involves(a)) { continue }
+      cue = small_talk_cue(a, b, scene.after.said)
+      if not due.has(cue) { due[cue] = clock_text(scene.time) }
+    }
+  }
+
+  due
+}
+
+// All that the day's pages tell, leaving out the conversations and the lines that may recur.
+fn told_in(day: Day) -> List<Entry> {
+  recurring = ["The weather is gone into.", "So do you.", "Nobody leaves."]
+  var page = Page.new()
+  for count in 1..=day.naps.size { narration.tell_hour(edit page, day.as_of(count)) }
+  entries(page).filter(entry => {
+    not entry.is_set_apart and not recurring.any(ending => entry.text.ends_with(ending))
+  })
+}
+
+fn expect_each_line_once(day: Day) {
+  told = told_in(day)
+  lines = told.map(entry => entry.text)
+  expect lines.filter(line => lines.count(other => other == line) > 1) == []
+  for cue, clock in small_talk_due(day) {
+    expect told.filter(entry => entry.text.contains(cue)).map(entry => entry.clock) == [clock]
+  }
+}
+
+test "small talk is told when it first comes up, and nothing is told twice" (picks: [u8; 10]) {
+  expect_each_line_once(picked_day(picks))
+}
+
+test "nothing is told twice on the way to any supper" {
+  set_time_limit(120s)
+  each_situation(day => if day.is_over() { expect_each_line_once(day) })
 }
