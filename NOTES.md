@@ -10,7 +10,7 @@ None.
 2. Nobody moves a sleeping cat: whoever is under it stays where they are.
 3. Nobody changes a plan until they have come to the cat's room and found it in their way.
 4. People talk only when they share a room, small talk included, and nobody has the same
-   conversation twice.
+   conversation twice. No line of small talk is told twice in one day.
 5. The comparison day differs from yours only through where the cat slept.
 6. The cat's only power is choosing where to sleep. Looking, listening, asking and taking a hint
    change nothing. `again` and `back` are the player's powers, and nobody in the house remembers.
@@ -40,7 +40,10 @@ None.
   on their way out doesn't count as being in the room.
 - A conversation never changes where anyone goes or what they use, only what they say when they get
   there: Ruth goes to the post office either way, but writes yes instead of no.
-- Speaking to the cat, or to a stranger in town, isn't talking, and anyone may do it.
+- Small talk is the line for two people who have just been left alone with no conversation to have. Each
+  line is told the first time that it comes up in a day, and is then left out, with nothing in its
+  place. A different line for the same two is still told. "The weather is gone into" may recur.
+, or to a stranger in town, isn't talking, and anyone may do it.
 - Martin tells Ruth about his job only after talking to Albert, and she tells him about her letter
   only in a later half hour. Albert talks to Ruth only after talking to Nell.
 - Ruth, Nell and Albert each give up something when they take their answer to town, unless the right

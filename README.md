@@ -105,6 +105,9 @@ Martin changes into it until supper. Everything else is taken to be put back whe
   hasn't been had, and any that it waits for has. None is repeated later in the day. The words of a
   conversation, of small talk and of talk about the weather are only ever fetched for two people who
   share a room in the half hour that's being told.
+- Proved: the words of a piece of small talk are never fetched if it came up earlier in the day.
+- Only tested: when small talk comes up, that it's told the first time, and that no two pieces have the
+  same words. Whole days are read back for that.
 - Only tested: that the printed page agrees, that nobody speaks to an empty room in some other
   sentence, and that a sentence names the room that its people are really in. The test knows speech by
   a few verbs, such as "says" and "asks", or by two names in one line.

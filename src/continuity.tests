@@ -172,13 +172,20 @@ fn small_talk_due(day: Day) -> Map<Text, Text> {
   due
 }
 
+// Albert has two chances to call at Fairlawns, and may find the cat on his boots at both.
+const recurring: List<Str> = [
+  "The weather is gone into.",
+  "So do you.",
+  "Nobody leaves.",
+  "Albert means to call at Fairlawns, and",
+]
+
 // All that the day's pages tell, leaving out the conversations and the lines that may recur.
 fn told_in(day: Day) -> List<Entry> {
-  recurring = ["The weather is gone into.", "So do you.", "Nobody leaves."]
   var page = Page.new()
   for count in 1..=day.naps.size { narration.tell_hour(edit page, day.as_of(count)) }
   entries(page).filter(entry => {
-    not entry.is_set_apart and not recurring.any(ending => entry.text.ends_with(ending))
+    not entry.is_set_apart and not recurring.any(phrase => entry.text.contains(phrase))
   })
 }
 

@@ -80,14 +80,26 @@ pub fn talk_lines(talk: Talk, lived: [Scene]) -> List<Text> {
 
 fn is_lost(matter: Matter, lived: [Scene]) -> Bool { matter.outcome(lived).is_lost() }
 
-// For two people who are alone, but have no talk. If one is waiting, this hints at what it needs.
-pub fn quiet_line(a: Who, b: Who, said: [Talk]) -> Str {
-  theirs = Talk.all.filter(talk => talk.involves(a) and talk.involves(b))
-  match theirs.first_where(talk => not said.has(talk)) {
+// What passes between two people who are alone, but have no talk. `waiting` is the next that they
+// have yet to have. Each small talk has a line of its own.
+pub data SmallTalk { first: Who, second: Who, waiting: Talk? }
+
+pub fn SmallTalk.between(first: Who, second: Who, said: [Talk]) -> SmallTalk {
+  theirs = talks_between(first, second)
+  SmallTalk { first, second, waiting: theirs.first_where(talk => not said.has(talk)) }
+}
+
+fn talks_between(a: Who, b: Who) -> List<Talk> {
+  Talk.all.filter(talk => talk.involves(a) and talk.involves(b))
+}
+
+// If a talk is waiting, this hints at what it needs.
+pub fn quiet_line(small_talk: SmallTalk) -> Str {
+  match small_talk.waiting {
     some(:job) => "Ruth asks how things are at the office. \"Oh, you know,\" says Martin. He would have to hear it from a man who'd been through it, first."
     some(:burden) => "\"Ruth,\" says Albert, and then, \"it looks like rain.\" He won't say it until somebody younger makes him."
     some(_) => panic("no other talk keeps two people waiting when they're alone")
-    none => afterglow(theirs[0])
+    none => afterglow(talks_between(small_talk.first, small_talk.second)[0])
   }
 }
 

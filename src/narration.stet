@@ -1,7 +1,7 @@
 // Tells what happened while the cat slept. It hears everything, and cares about none of it.
 import ./cat_words { refusal_line, settling_line, spot_label }
 import ./days { Day, is_in_the_sun }
-import ./dialogue
+import ./dialogue { SmallTalk }
 import ./errand_words { aim_of, doing_line }
 import ./house { Room, Who }
 import ./page { Page, listed, margin }
@@ -44,10 +44,15 @@ spec fn are_together(lived: [Scene], a: Who, b: Who) -> Bool {
 // Tells the last of these scenes. Those before it say what is already old news.
 fn tell_scene(edit page: Page, lived: [Scene]) {
   // People talk only when they share a room, whether it's small talk or one of the conversations.
-  claim before dialogue.quiet_line(a, b, _) { are_together(lived, a, b) }
+  claim before dialogue.quiet_line(talk) { are_together(lived, talk.first, talk.second) }
   claim before dialogue.crowded_line(talk, _) { are_together(lived, talk.first, talk.second) }
   claim before dialogue.talk_lines(talk, _) {
     are_together(lived, talk.first, talk.second) and lived[lived.size - 1].talks.has(talk)
+  }
+
+  // No small talk is told if it came up earlier in the day.
+  claim before dialogue.quiet_line(talk) {
+    every at in 0..lived.size - 1, room: Room { small_talk_in(room, lived, at) != talk }
   }
 
   scene = lived[lived.size - 1]
@@ -57,7 +62,7 @@ fn tell_scene(edit page: Page, lived: [Scene]) {
     .sorted_by(act => not act.deed.is_obstacle())
     .filter_map(act => act_line(act, previous?.acts[Int(act.person.who)], said))
 
-  lines.extend(Room.all.filter_map(room => company_line(room, scene, previous)))
+  lines.extend(Room.all.filter_map(room => company_line(room, lived)))
   if lines.is_empty() {
     lines.push(
       if scene.talks.is_empty() {
@@ -81,15 +86,34 @@ fn tell_talk(edit page: Page, talk: Talk, lived: [Scene]) {
   for line in dialogue.talk_lines(talk, lived) { page.hang(margin, line) }
 }
 
-// Remarks on people who have just come together in this room, and don't have a talk.
-fn company_line(room: Room, scene: Scene, previous: read Scene?) -> Text? {
-  company = scene.after.who_is_in(room)
-  if previous is some(earlier) and earlier.after.who_is_in(room) == company { return none }
-  if scene.talks.any(talk => company.has(talk.first)) { return none }
-  if company is [a, b] { return dialogue.quiet_line(a, b, scene.after.said) }
+// Those who come together in this room in scene number `at`, unless they have a talk.
+fn new_company(room: Room, lived: [Scene], at: Int) -> List<Who> {
+  company = lived[at].after.who_is_in(room)
+  if lived.get(at - 1) is some(earlier) and earlier.after.who_is_in(room) == company { return [] }
+  if lived[at].talks.any(talk => company.has(talk.first)) { return [] }
+  company
+}
 
+// The small talk that comes up there and then, whether or not it's told.
+fn small_talk_in(room: Room, lived: [Scene], at: Int) -> SmallTalk? {
+  [a, b] = new_company(room, lived, at) else return none
+  SmallTalk.between(a, b, lived[at].after.said)
+}
+
+// Remarks on people who have just come together in this room, and don't have a talk.
+fn company_line(room: Room, lived: [Scene]) -> Text? {
+  now = lived.size - 1
+  if small_talk_in(room, lived, now) is some(small_talk) {
+    for at in 0..now {
+      if Room.all.any(other => small_talk_in(other, lived, at) == small_talk) { return none }
+    }
+
+    return dialogue.quiet_line(small_talk)
+  }
+
+  company = new_company(room, lived, now)
   talk = try Talk.all.first_where(talk => {
-    talk.is_ready(scene.after.said) and company.has(talk.first) and company.has(talk.second)
+    talk.is_ready(lived[now].after.said) and company.has(talk.first) and company.has(talk.second)
   })
 
   others: List<Text> = company.filter(who => not talk.involves(who)).map(who => who.label)

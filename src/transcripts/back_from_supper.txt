@@ -186,7 +186,6 @@ You lie on the jigsaw. It's a harbour, or it was.
  2:30  Nell polishes the cello in the parlour, and buckles it into its case.
        Albert goes to be useful in the kitchen, and dries some dishes that
          were dry.
-       Ruth picks a thread off Albert, and goes on picking after it's gone.
 
 It's 3:00. The sun is on the landing. Where will you sleep?
   1  the laundry                wanted by Ruth

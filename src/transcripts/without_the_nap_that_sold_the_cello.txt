@@ -174,7 +174,6 @@ You knead the cardigan until it submits.
        Martin goes out in his coat, so as to be seen coming home in it.
        Nell sits in the study with the atlas, looking at places that aren't
          here.
-       Albert hums a bar at Nell, too fast. She hums it back.
 
  3:30  Ruth does the accounts in the study. They don't come out, and she
          can't see why.
