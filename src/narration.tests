@@ -86,3 +86,11 @@ test "Nell asks only once whether limpets have faces" {
   expect told(naps[..8]).contains("whether limpets have faces")
   expect told(naps).ends_with("5:30 Ruth moves saucepans about in the kitchen.")
 }
+
+test "Albert doesn't hunt through the suitcase that he has emptied" {
+  naps = List.filled(10, Spot.on(:boots))
+  expect told(naps[..8]).contains("out of the suitcase, and then everything else.")
+  expect told(naps).contains(
+    "On the landing, Albert puts on his best suit, and stands the suitcase on end. Nobody could sleep on that."
+  )
+}
