@@ -83,6 +83,32 @@ test "no errand takes for granted something that was never done" {
   expect met.size == theirs.size
 }
 
+// Words that put an end to something, and words that can't be true afterward.
+const endings: List<(Who, Str, List<Str>)> = [
+  (:ruth, " post", ["envelope", " post"]),
+  (:martin, "changes into his cardigan", ["shirtsleeves", "changes into"]),
+  (:nell, "accepts his offer", ["the cello", "Nell plays"]),
+  (:nell, "takes down", ["poster"]),
+  (:albert, "and then everything else", ["packed", "through the suitcase", "of the suitcase"]),
+]
+
+test "no errand relies on something that an earlier one has put an end to" {
+  set_time_limit(120s)
+  who = each(Who.all)
+  theirs = endings.filter(ending => ending.0 == who)
+  var met = Set<Text>(), stale = Set<Text>()
+  each_doing(who, (line, earlier) => {
+    for (_, deed, phrases) in theirs {
+      if not earlier.contains(deed) { continue }
+      met.add(deed)
+      if phrases.any(phrase => line.contains(phrase)) { stale.add(line) }
+    }
+  })
+
+  expect stale.keys() == []
+  expect met.size == theirs.size
+}
+
 // Words that show a secret being kept or a sacrifice being made, and the talk that ends it.
 const pretences: List<(Talk, List<Str>)> = [
   (:job, ["for the office", "come home", "coming home", "as quietly", "very low", "five office"]),

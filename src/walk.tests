@@ -1,5 +1,6 @@
 // Walks through every situation that a player can bring about.
 import ./days { Day, naps_in_a_day }
+import ./errand_words { doing_line }
 import ./errands { Errand }
 import ./evening { supper_of }
 import ./house { Who }
@@ -29,8 +30,13 @@ pub fn each_route(who: Who, visit: fn(Day)) {
   each_day(day => "{situation(day)} {route(day, who)}", visit)
 }
 
-fn route(day: Day, who: Who) -> List<(Errand, Deed)> {
-  day.scenes().map(scene => (scene.acts[Int(who)].errand, scene.acts[Int(who)].deed))
+// What they did, and the words that it was told in, since a talk may have changed those.
+fn route(day: Day, who: Who) -> List<(Errand, Deed, Text)> {
+  day.scenes().map(scene => {
+    act = scene.acts[Int(who)]
+    line: Text = doing_line(act, scene.said_before()) else ""
+    (act.errand, act.deed, line)
+  })
 }
 
 // Makes every move from one day for each key.
