@@ -262,7 +262,7 @@ fn usual_words(errand: Errand) -> Words {
       words("light the fire", "Albert lights the parlour fire. Somebody has finally had an idea.")
     :suit_again => words(
       "try the suitcase again",
-      "On the landing, Albert puts on his best suit, and hunts through the suitcase for a tie.",
+      "On the landing, Albert puts on his best suit, and stands the suitcase on end. Nobody could sleep on that.",
     )
 
     :supper => words("come to supper", "It is time for supper.")
