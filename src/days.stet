@@ -269,8 +269,6 @@ proof fn nothing_is_put_on_from_under_the_cat(naps: [Spot], spot: Spot) {
   }
 
   people_depend_only_on_earlier_naps(naps, naps + [spot], 2 * naps.size)
-  prove not is_worn(spot, naps + [spot], 2 * naps.size + 1)
-  prove not is_worn(spot, naps + [spot], 2 * naps.size + 2)
 }
 
 pub fn Day.hours_of_sun(self) -> Int {

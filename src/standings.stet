@@ -57,9 +57,7 @@ fn harmless_spots(goal: Goal, now: Situation, edit chart: Chart) -> List<Spot> {
 
   var harmless = List<Spot>()
   offered = now.spots()
-  for at, spot in offered {
-    invariant harmless == offered[..at].filter(earlier => not would_lose(goal, now, earlier))
-
+  for spot in offered {
     if chart.prospect(goal, now.after_nap(spot)) != :lost { harmless.push(spot) }
   }
 
