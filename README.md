@@ -165,7 +165,8 @@ The rest of the prose, the understanding of typed lines, the menu, `listen` and 
 only tested. The walk also checks that every hour can be told and fits the page, that no two people use
 one thing at once, that every errand and every fate can come about, and that the menu and `listen`
 agree with what then happens. It checks that what's told agrees with the earlier part of the day, by
-the lists of phrases in continuity.tests.
+the lists of phrases in continuity.tests. Among other things, no errand takes for granted what was never
+done, or relies on what an earlier one has undone. A slip in other words would be missed.
 
 It isn't proved that the game never panics. A few conditions, such as that an evening is told only of a
 finished day, are checked as it runs.
