@@ -170,12 +170,18 @@ test "a question about the basket is answered unless it singles out an hour" (pi
         for (time, nap) in some_hours {
           expected: Command = if is_singled_out { :unclear } else { :what_if(nap) }
           expect typed("{question} at {time}") == expected
-          expect typed("{opening} {time} {basket} {words.join(" ")}") == expected
+
+          is_pronoun = time == "one" and basket == "to basket" and words[0] is "had" | "d" | "slept"
+          expect typed("{opening} {time} {basket} {words.join(" ")}")
+            == if is_pronoun { :what_if(0) } else { expected }
         }
       }
     }
   }
 }
+
+// Here "one" is whoever slept, and not an hour.
+expect typed("what if one to basket {each("slept", "had gone")}") == :what_if(0)
 
 test "back may name an hour, and its number is never a count of naps" {
   expect typed(each("back", "Go back!", "undo")) == :back(none)
