@@ -43,7 +43,7 @@ None.
 - Small talk is the line for two people who have just been left alone with no conversation to have. Each
   line is told the first time that it comes up in a day, and is then left out, with nothing in its
   place. A different line for the same two is still told. "The weather is gone into" may recur.
-, or to a stranger in town, isn't talking, and anyone may do it.
+- Speaking to the cat, or to a stranger in town, isn't talking, and anyone may do it.
 - Martin tells Ruth about his job only after talking to Albert, and she tells him about her letter
   only in a later half hour. Albert talks to Ruth only after talking to Nell.
 - Ruth, Nell and Albert each give up something when they take their answer to town, unless the right

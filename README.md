@@ -79,10 +79,10 @@ Martin changes into it until supper. Everything else is taken to be put back whe
 
 - Proved: nobody does an errand that needs what the cat is on, and no errand's sentence shows that
   thing in use. Going out counts as using the boots, bag or coat that's taken along, mentioned or not.
-- Proved: in every day, whether it's played or supposed, nobody wears the cardigan while the cat is on
-  it. Whoever changes into it never takes it off.
 - The proof reads a sentence by the lists of words in src/telltales.stet, so it would miss a use that's
   put in other words.
+- Proved: in every day, whether it's played or supposed, nobody wears the cardigan while the cat is on
+  it. Whoever changes into it never takes it off.
 - Only tested: that each sentence names the right person, and that no other line of an hour's page,
   outside a conversation or an obstacle, shows the cat's thing in use.
 

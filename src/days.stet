@@ -261,6 +261,7 @@ proof fn people_depend_only_on_earlier_naps(a: [Spot], b: [Spot], halves: Size) 
   if halves > 0 { people_depend_only_on_earlier_naps(a, b, halves - 1) }
 }
 
+// A nap keeps Day's claim if its thing isn't being worn as the hour begins.
 proof fn nothing_is_put_on_from_under_the_cat(naps: [Spot], spot: Spot) {
   require naps.size < naps_in_a_day and not is_worn(spot, naps, 2 * naps.size)
   require every half in 0..2 * naps.size { not is_worn(naps[half / 2], naps, half + 1) }
