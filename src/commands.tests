@@ -1,3 +1,6 @@
+import ./days { naps_in_a_day }
+import ./hours { basket_words }
+
 fn typed(line: Str) -> Command {
   parse(line, [:on(:bread_bin), :knees(:albert), :basket], :basket)
 }
@@ -140,7 +143,7 @@ test "with no word of the basket, a question may add only an hour" {
   set_time_limit(120s)
   opening = each(openings)
   (time, nap) = each(some_hours)
-  var known = idle_words.filter(word => word != "basket")
+  var known = basket_words.filter(word => word != "basket")
   known.extend(["", "to sleep", "for the", "one had", "from at", "on on"])
   for before in known {
     for after in known {
@@ -159,7 +162,7 @@ test "with no word of the basket, a question may add only an hour" {
 expect typed(each("what would", "what would happen", "what would have 2")) == :unclear
 
 test "a question about the basket is answered unless it singles out an hour" (picks: List<u8>) {
-  padding = picks.map(pick => idle_words[Int(pick) % idle_words.size])
+  padding = picks.map(pick => basket_words[Int(pick) % basket_words.size])
   for extra in ["", "just", "only", "nap"] {
     words = padding + [extra]
     is_singled_out = words.has("just") or words.has("only") or words.has("nap")
@@ -232,6 +235,25 @@ expect typed("Without noon?") == :without(4) and typed("without 1 oclock") == :w
 test "without needs an hour, and nothing else" {
   words = each("", "0", "-1", "6", "7", "9 10", "to 9", "the coat", "the basket", "my 9:00 nap")
   expect typed("without {words}") == :unclear
+}
+
+test "an hour may trail off after back or without, but not after what if" {
+  time = each("2 in", "2 the", "2 o'clock in the")
+  expect typed("back {time}") == :back(6) and typed("without {time}") == :without(6)
+  expect typed("what if {time}") == :unclear and typed("what if from {time} on") == :unclear
+}
+
+test "padding may come before an hour only after back to" {
+  padding = each("in", "the", "oclock", "o'clock")
+  expect typed("back to {padding} 2") == :back(6)
+  expect typed("{each("back", "without", "what if", "what if from")} {padding} 2") == :unclear
+}
+
+test "padding that's typed twice running makes an unclear line" {
+  command = each("back", "without", "what if")
+  padding = each("in", "the", "oclock", "o'clock")
+  expect typed("{command} 2 {padding} pm") == typed("{command} 2")
+  expect typed("{command} 2 {padding} {padding} pm") == :unclear
 }
 
 test "a hint may name a person, their thing or both" {
