@@ -156,17 +156,17 @@ fn secret(day: Day) -> Str {
 }
 
 table verdict(matter: Matter, outcome: Outcome) -> Str {
-  :post  | :given_up       => "no"
-  :post  | :told_too_late  => "no, and regretted"
-  :post  | :put_off        => "unanswered"
-  :post  | :told           => "yes, tomorrow"
-  :post  | :saved          => "yes"
-  :cello | :given_up       => "sold"
-  :cello | :told_too_late  => "sold, and regretted"
-  :cello | :put_off        => "still for sale"
-  :cello | :told or :saved => "kept"
-  :room  | :given_up       => "leaving"
-  :room  | :told_too_late  => "leaving, under protest"
-  :room  | :put_off        => "still packed"
-  :room  | :told or :saved => "staying"
+  :letter   | :given_up       => "no"
+  :letter   | :told_too_late  => "no, and regretted"
+  :letter   | :put_off        => "unanswered"
+  :letter   | :told           => "yes, tomorrow"
+  :letter   | :saved          => "yes"
+  :cello    | :given_up       => "sold"
+  :cello    | :told_too_late  => "sold, and regretted"
+  :cello    | :put_off        => "still for sale"
+  :cello    | :told or :saved => "kept"
+  :suitcase | :given_up       => "leaving"
+  :suitcase | :told_too_late  => "leaving, under protest"
+  :suitcase | :put_off        => "still packed"
+  :suitcase | :told or :saved => "staying"
 }

@@ -34,7 +34,7 @@ pub fn talk_lines(talk: Talk, lived: [Scene]) -> List<Text> {
     :offer => [
       "Ruth tells Martin that the marine station on Skerra wants her for three years, to count limpets. \"I thought you couldn't leave the office.\"",
       "\"I've left it extremely,\" says Martin. \"Ruth, I can look at ducks anywhere.\"",
-      if is_lost(:post, lived) {
+      if is_lost(:letter, lived) {
         "\"I've already posted it,\" she says. \"I said no.\" They look at the clock, as though it might help."
       } else {
         "She laughs until she has to hold on to something. You fold one ear down."
@@ -68,7 +68,7 @@ pub fn talk_lines(talk: Talk, lived: [Scene]) -> List<Text> {
     :burden => [
       "\"There's a room come free at Fairlawns,\" says Albert. \"You'd have one less to think about.\"",
       "\"I like thinking about you,\" says Ruth. \"You stupid, stupid old man. Wherever I live, you live. Who do you suppose would do the tomatoes?\"",
-      if is_lost(:room, lived) {
+      if is_lost(:suitcase, lived) {
         "He says that he has signed for it. She says that they'll see about that."
       } else {
         "Albert gets out his handkerchief, and finds a great deal to do with it."

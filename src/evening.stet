@@ -51,21 +51,21 @@ fn martin_line(said: [Talk]) -> Str {
 }
 
 table outcome_line(matter: Matter, outcome: Outcome) -> Str {
-  :post  | :given_up      => "Ruth answered her letter before she had talked it over with Martin. Somebody else will count the limpets."
-  :post  | :told_too_late => "Ruth said no to the marine station. Martin wants to know how hard it can be to get into a pillar box."
-  :post  | :put_off       => "Ruth hasn't answered her letter, or mentioned it. There's a post tomorrow."
-  :post  | :told          => "Ruth hasn't answered her letter, but Martin has put a stamp beside her plate."
-  :post  | :saved         => "Ruth is going to Skerra, and so is the furniture. It is an island. It is surrounded by fish."
-  :cello | :given_up      => "Nell has hidden nine hundred pounds in the tea caddy. She says that she's gone off the cello."
-  :cello | :told_too_late => "The cello is in Harbottle's window. Martin means to be outside at nine, with the envelope."
-  :cello | :put_off       => "Nell still has her cello, and doesn't look at it. Harbottle's opens on Saturdays."
-  :cello | :told          => "The cello never left the house, and now it isn't going to."
-  :cello | :saved         => "Nell has a new A string, and intends to use it. Not everything can go your way."
-  :room  | :given_up      => "Albert is leaving on Sunday, and hasn't said. It's the best lap in the house."
-  :room  | :told_too_late => "Albert has signed for the room at Fairlawns. Ruth is reading the small print, with a knife in her hand."
-  :room  | :put_off       => "Albert's suitcase is still packed, and he is still here. He passes the salt before anyone asks."
-  :room  | :told          => "Albert never got to Fairlawns. They can work it out for themselves. Ruth has confiscated the suitcase."
-  :room  | :saved         => "Albert is staying with the family. He takes the soft middle slice of the loaf."
+  :letter   | :given_up      => "Ruth answered her letter before she had talked it over with Martin. Somebody else will count the limpets."
+  :letter   | :told_too_late => "Ruth said no to the marine station. Martin wants to know how hard it can be to get into a pillar box."
+  :letter   | :put_off       => "Ruth hasn't answered her letter, or mentioned it. There's a post tomorrow."
+  :letter   | :told          => "Ruth hasn't answered her letter, but Martin has put a stamp beside her plate."
+  :letter   | :saved         => "Ruth is going to Skerra, and so is the furniture. It is an island. It is surrounded by fish."
+  :cello    | :given_up      => "Nell has hidden nine hundred pounds in the tea caddy. She says that she's gone off the cello."
+  :cello    | :told_too_late => "The cello is in Harbottle's window. Martin means to be outside at nine, with the envelope."
+  :cello    | :put_off       => "Nell still has her cello, and doesn't look at it. Harbottle's opens on Saturdays."
+  :cello    | :told          => "The cello never left the house, and now it isn't going to."
+  :cello    | :saved         => "Nell has a new A string, and intends to use it. Not everything can go your way."
+  :suitcase | :given_up      => "Albert is leaving on Sunday, and hasn't said. It's the best lap in the house."
+  :suitcase | :told_too_late => "Albert has signed for the room at Fairlawns. Ruth is reading the small print, with a knife in her hand."
+  :suitcase | :put_off       => "Albert's suitcase is still packed, and he is still here. He passes the salt before anyone asks."
+  :suitcase | :told          => "Albert never got to Fairlawns. They can work it out for themselves. Ruth has confiscated the suitcase."
+  :suitcase | :saved         => "Albert is staying with the family. He takes the soft middle slice of the loaf."
 }
 
 fn closing_line(lived: [Scene], said: [Talk]) -> Str {

@@ -136,10 +136,10 @@ test "what's said in town agrees with how the day ends" {
 test "a talk has its regret just when something has been given up" {
   set_time_limit(120s)
   regrets: List<(Talk, Matter, Str)> = [
-    (:offer, :post, "already posted it"),
+    (:offer, :letter, "already posted it"),
     (:park, :cello, "takes an envelope"),
     (:edie, :cello, "goes white"),
-    (:burden, :room, "has signed for it"),
+    (:burden, :suitcase, "has signed for it"),
   ]
 
   each_situation(day => {

@@ -5,9 +5,9 @@ import ./talks { Talk }
 
 // Each is saved if its talk comes before its owner goes to town with their answer.
 pub table Matter | owner: Who | talk: Talk | label: Str {
-  post           | :ruth      | :offer     | "Ruth's letter"
+  letter         | :ruth      | :offer     | "Ruth's letter"
   cello          | :nell      | :park      | "Nell's cello"
-  room           | :albert    | :burden    | "Albert's suitcase"
+  suitcase       | :albert    | :burden    | "Albert's suitcase"
 }
 
 pub type Outcome =

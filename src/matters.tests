@@ -9,7 +9,7 @@ test "everything is given up on the basket day, and saved on a perfect one" {
 
 test "a cat that stays on the letter all day only puts the answer off" {
   day = whole_day(List.filled(3, Spot.basket) + List.filled(7, Spot.on(:letter)))
-  expect Matter.post.outcome(day.scenes()) == :put_off
+  expect Matter.letter.outcome(day.scenes()) == :put_off
 }
 
 test "a matter isn't saved until the answer is given" {
@@ -19,5 +19,5 @@ test "a matter isn't saved until the answer is given" {
 
 test "a talk after the answer is too late" {
   late = whole_day([:on(:coat)] + List.filled(7, Spot.basket) + [Spot.on(:cardigan), :on(:coat)])
-  expect Matter.post.outcome(late.scenes()) == :told_too_late
+  expect Matter.letter.outcome(late.scenes()) == :told_too_late
 }
