@@ -3,8 +3,9 @@ import ./days { Day, NapCount, NapNumber, naps_in_a_day, time_of_nap }
 import ./dialogue { topic }
 import ./errand_words { doing_line }
 import ./evening { supper_of }
+import ./goals { Goal }
 import ./house { Spot }
-import ./matters { Matter, Outcome }
+import ./matters { Matter, Outcome, has_martin_owned_up }
 import ./page { Page, clock_text, listed }
 import ./scenes { Scene }
 import ./talks { Talk }
@@ -93,7 +94,7 @@ fn tell_differences(edit page: Page, day: Day, other: Day) {
 
   page.gap()
   page.row(["", "As it was", "In the basket"])
-  page.row(["Martin's job", secret(day), secret(other)])
+  page.row([Goal.job.label, job_verdict(day), job_verdict(other)])
   for matter in Matter.all {
     page.row([
       matter.label,
@@ -151,8 +152,8 @@ fn talk_title(talk: Talk) -> Text {
   "{talk.first.label} and {talk.second.label}, about {topic(talk)}"
 }
 
-fn secret(day: Day) -> Str {
-  if day.household().said.has(:job) { "owned up to" } else { "pretended" }
+fn job_verdict(day: Day) -> Str {
+  if has_martin_owned_up(day.household().said) { "owned up to" } else { "pretended" }
 }
 
 table verdict(matter: Matter, outcome: Outcome) -> Str {

@@ -1,7 +1,7 @@
 // Supper, and how the day has left everyone.
 import ./days { Day, naps_in_a_day }
 import ./errands { Errand }
-import ./matters { Matter, Outcome }
+import ./matters { Matter, Outcome, has_martin_owned_up }
 import ./page { Page }
 import ./scenes { Scene }
 import ./talks { Talk }
@@ -41,7 +41,7 @@ pub fn tell_evening(edit page: Page, day: Day) {
 }
 
 fn martin_line(said: [Talk]) -> Str {
-  if said.has(:job) {
+  if has_martin_owned_up(said) {
     "Martin has two helpings. He hasn't set his alarm."
   } else if said.has(:bench) or said.has(:park) {
     "Martin says that the office was busy, and is kicked under the table."
@@ -69,7 +69,7 @@ table outcome_line(matter: Matter, outcome: Outcome) -> Str {
 }
 
 fn closing_line(lived: [Scene], said: [Talk]) -> Str {
-  if Matter.all.all(matter => matter.outcome(lived) is :saved | :told) {
+  if Matter.all.all(matter => matter.outcome(lived).is_put_right()) {
     "Everybody talks at once. Afterward Nell plays, with the door open, and Albert stays in the room. \"And that cat,\" says Ruth, \"has done nothing all day.\""
   } else if said.size > 2 {
     "Some of them can look at each other now. It makes no difference to the plates."

@@ -1,5 +1,5 @@
-// What can be put right by supper.
-import ./matters { Matter }
+// What can be put right by supper: Martin's job, each of the three matters, or all four at once.
+import ./matters { Matter, has_martin_owned_up }
 import ./situations { Situation }
 
 pub table Goal | label: Str {
@@ -14,7 +14,7 @@ pub table Goal | label: Str {
 pub const stakes: List<Goal> = [:job, :letter, :cello, :suitcase]
 
 pub fn Goal.is_achieved(self, at_supper: Situation) -> Bool {
-  has_owned_up = at_supper.household.said.has(:job)
+  has_owned_up = has_martin_owned_up(at_supper.household.said)
   match self {
     :job => has_owned_up
     :letter => at_supper.put_right.has(:letter)

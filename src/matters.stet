@@ -46,4 +46,14 @@ pub fn Matter.outcome(self, lived: [Scene]) -> Outcome {
   }
 }
 
+pub fn Outcome.is_put_right(self) -> Bool {
+  // Other claims rely on this: a matter is put right unless it's lost or merely put off.
+  claim result == (self is not :given_up | :told_too_late | :put_off)
+
+  self is :told | :saved
+}
+
 pub fn Outcome.is_lost(self) -> Bool { self is :given_up | :told_too_late }
+
+// Martin's job isn't a Matter, since he owes no answer. It's put right once he has told Ruth.
+pub fn has_martin_owned_up(said: [Talk]) -> Bool { said.has(:job) }

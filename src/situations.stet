@@ -14,13 +14,13 @@ pub fn Situation.of(day: Day) -> Situation {
   claim result.cat == day.cat() and result.household == day.household()
   claim result.is_over() == day.is_over() and result.spots() == day.spots()
   claim every matter: Matter {
-    result.put_right.has(matter) == (matter.outcome(day.scenes()) is :told | :saved)
+    result.put_right.has(matter) == matter.outcome(day.scenes()).is_put_right()
   }
 
   claim result.put_right == in_order(result.put_right)
 
   lived = day.scenes()
-  put_right = Matter.all.filter(matter => matter.outcome(lived) is :told | :saved)
+  put_right = Matter.all.filter(matter => matter.outcome(lived).is_put_right())
   Situation { cat: day.cat(), household: day.household(), put_right }
 }
 
@@ -95,8 +95,7 @@ proof fn a_nap_adds_two_scenes(day: Day, spot: Spot, later: Day) {
 
 proof fn put_right_if_told_in_time(day: Day, matter: Matter) {
   claim if day.scenes() returns lived {
-    (matter.outcome(lived) is :told | :saved)
-      == any scene in lived { is_told_in_time(matter, scene) }
+    matter.outcome(lived).is_put_right() == any scene in lived { is_told_in_time(matter, scene) }
   }
 
   if day.scenes() returns lived {
