@@ -2,7 +2,7 @@
 import ./cat_words { spot_label }
 import ./days { NapCount, NapNumber }
 import ./goals { Goal }
-import ./house { Spot, Thing, Who }
+import ./house { Spot, every_spot }
 import ./hours { nap_after_back, nap_after_what_if, nap_after_without, nap_in_basket_question }
 
 pub type Command =
@@ -92,14 +92,10 @@ fn spot_named(typed: [Text], menu: [Spot]) -> Spot? {
   }
 
   // "knees" is enough if only one pair is on offer.
-  only_match(words, menu) else only_match(words, every_spot())
+  only_match(words, menu) else only_match(words, every_spot)
 }
 
 fn only_match(words: [Text], spots: [Spot]) -> Spot? {
   matches = spots.filter(spot => words.all(word => words_of(spot_label(spot)).has(word)))
   if matches is [spot] { spot } else { none }
-}
-
-fn every_spot() -> List<Spot> {
-  Thing.all.map(thing => Spot.on(thing)) + Who.all.map(who => Spot.knees(who)) + [Spot.basket]
 }

@@ -11,7 +11,7 @@ test "a spot can be chosen by number, by name or in a sentence" {
 }
 
 test "every spot answers to its label, even when it's out of reach" {
-  spot = each(every_spot())
+  spot = each(every_spot)
   expect typed(spot_label(spot)) == :sleep(spot)
 }
 
@@ -117,7 +117,7 @@ test "a time is answered for just if a nap begins then, however it's written" {
 }
 
 test "a question about any other spot is never answered for the basket" {
-  spot = each(every_spot())
+  spot = each(every_spot)
   expect typed("what if I had slept on {spot_label(spot)}{each("", " from 8")}")
     == if spot == :basket { :what_if(0) } else { :unclear }
 }

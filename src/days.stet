@@ -1,10 +1,9 @@
 // A day is nothing but the cat's naps. Everything else is worked out from them, so two days can't
 // differ in any other way.
-import ./house {
-  Room, Spot, Thing, Time, Who, breakfast_time, half_hour, hour, sunlit_room, supper_time,
-}
+import ./house { Spot, Time, Who, breakfast_time, half_hour, hour, sunlit_room, supper_time }
 import ./people { Person }
 import ./scenes { Household, Scene }
+import ./spots { is_free, is_free_in, spots_on_offer }
 import ./talks { Talk }
 
 pub const naps_in_a_day = (supper_time - breakfast_time) / hour
@@ -92,37 +91,6 @@ pub fn Day.household(self) -> Household {
   @scenes().last()?.after else Household.at_breakfast()
 }
 
-// The spot is in this room, and is a thing that nobody is using or wearing, or the knees of
-// somebody sitting.
-spec fn is_free_in(room: Room, spot: Spot, household: Household) -> Bool {
-  match spot {
-    :basket => false
-    :on(thing) => thing.room == room and every who: Who {
-      not (household.person(who).has_begun and household.person(who).plan.needs(thing))
-        and household.person(who).wearing != thing
-    }
-    :knees(who) => household.person(who).place == :room(room) and household.person(who).is_seated
-  }
-}
-
-fn free_spots(room: Room, household: Household) -> List<Spot> {
-  claim every spot: Spot { result.has(spot) == is_free_in(room, spot, household) }
-
-  things = Thing.all.filter(thing => {
-    thing.room == room and not Who.all.any(who => household.person(who).has_got(thing))
-  })
-
-  sitters = household.who_is_in(room).filter(who => household.person(who).is_seated)
-  prove every thing: Thing { things.has(thing) == is_free_in(room, :on(thing), household) }
-  prove every who: Who { sitters.has(who) == is_free_in(room, :knees(who), household) }
-  spots = things.map(thing => Spot.on(thing)) + sitters.map(who => Spot.knees(who))
-  prove every at, thing in things { spots[at] == :on(thing) }
-  prove every at, who in sitters { spots[things.size + at] == :knees(who) }
-  prove every thing in things { spots.has(:on(thing)) }
-  prove every who in sitters { spots.has(:knees(who)) }
-  spots
-}
-
 // Where the cat may sleep next: in the sunlit room, where it already is, or in the basket.
 pub fn Day.spots(self) -> List<Spot> {
   claim result.has(:basket) and result.has(@cat())
@@ -132,13 +100,6 @@ pub fn Day.spots(self) -> List<Spot> {
   }
 
   spots_on_offer(@household(), @cat())
-}
-
-pub fn spots_on_offer(household: Household, cat: Spot) -> List<Spot> {
-  var spots = free_spots(sunlit_room(household.time), household)
-  spots.push_unique(cat)
-  spots.push_unique(:basket)
-  spots
 }
 
 // Sleeps for an hour. Returns false if the day is over, or the cat can't sleep there.
@@ -172,17 +133,6 @@ pub fn Day.in_basket_from(self, first: NapCount) -> Day {
   naps = List.filled_by(@naps.size, at => if at < first { @naps[at] } else { :basket })
   proof people_depend_only_on_earlier_naps(@naps, naps, 2 * first)
   Day { naps }
-}
-
-// Whether the cat could lie down here, sun or no sun, without disturbing anybody.
-fn is_free(spot: Spot, household: Household) -> Bool {
-  claim result == (spot == :basket or any room: Room { is_free_in(room, spot, household) })
-
-  match spot {
-    :basket => true
-    :on(thing) => not Who.all.any(who => household.person(who).has_got(thing))
-    :knees(who) => household.person(who).is_seated and household.person(who).place != :town
-  }
 }
 
 // The other comparison day: this one nap in the basket, and the rest where they were. That may
@@ -237,17 +187,6 @@ pub proof fn going_without_the_last_nap_is_going_to_the_basket(day: Day) {
   require day.is_over()
   claim if day.without_nap(naps_in_a_day - 1) returns other {
     other == day.in_basket_from(naps_in_a_day - 1)
-  }
-}
-
-// A cat that lies down where it's free interrupts nobody: whoever is in the middle of an errand
-// carries on with it, and whoever is under the cat stays sitting in a room.
-pub proof fn a_free_spot_interrupts_nobody(before: Household, spot: Spot, who: Who) {
-  require is_free(spot, before)
-  claim if Scene.new(before, spot) returns scene {
-    (not before.person(who).has_begun or scene.acts[Int(who)].deed == :carries_on)
-      and (spot != :knees(who)
-        or (scene.after.person(who).is_seated and scene.after.person(who).place != :town))
   }
 }
 

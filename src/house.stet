@@ -55,6 +55,10 @@ pub table Thing | room: Room | label: Str {
 // Where the cat can sleep. The basket is in nobody's way, and never in the sun.
 pub type Spot = basket | on(Thing) | knees(Who)
 
+// A menu lists the free spots in this order.
+pub const every_spot: List<Spot> =
+  Thing.all.map(thing => Spot.on(thing)) + Who.all.map(who => Spot.knees(who)) + [Spot.basket]
+
 pub fn sunlit_room(time: Time) -> Room {
   match time / hour {
     9 | 10 => :kitchen

@@ -1,9 +1,10 @@
 // All about a day so far that bears on how it can end. The six million days pass through only some
 // eleven thousand situations, which is what makes it possible to look ahead.
-import ./days { Day, days_differ_only_through_the_cat, no_talk_is_repeated, spots_on_offer }
+import ./days { Day, days_differ_only_through_the_cat, no_talk_is_repeated }
 import ./house { Spot, supper_time }
 import ./matters { Matter }
 import ./scenes { Household, Scene }
+import ./spots { spots_on_offer }
 
 // `put_right` has the matters that were talked over before any answer was given.
 pub data Situation { cat: Spot, household: Household, put_right: List<Matter> }
