@@ -8,6 +8,7 @@ import ./house { Spot }
 import ./matters { Matter, Outcome, has_martin_owned_up }
 import ./page { Page, clock_text, listed }
 import ./scenes { Scene }
+import ./sunshine { hours_of_sun }
 import ./talks { Talk }
 
 // Compares the day with one that's spent in the basket from nap number `first` on.
@@ -105,9 +106,9 @@ fn tell_differences(edit page: Page, day: Day, other: Day) {
 
   page.row(["Conversations", "{day.household().said.size}", "{other.household().said.size}"])
   page.row(["Supper", supper_of(ours).label, supper_of(theirs).label])
-  page.row(["Hours of sun", "{day.hours_of_sun()}", "{other.hours_of_sun()}"])
+  page.row(["Hours of sun", "{hours_of_sun(ours)}", "{hours_of_sun(theirs)}"])
   page.paragraph(
-    if other.hours_of_sun() < day.hours_of_sun() {
+    if hours_of_sun(theirs) < hours_of_sun(ours) {
       "You would have had less sun. It doesn't bear thinking about."
     } else {
       "You would have had just as much sun, so it comes to the same thing."

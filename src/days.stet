@@ -210,16 +210,3 @@ proof fn nothing_is_put_on_from_under_the_cat(naps: [Spot], spot: Spot) {
 
   people_depend_only_on_earlier_naps(naps, naps + [spot], 2 * naps.size)
 }
-
-pub fn Day.hours_of_sun(self) -> Int {
-  @scenes().count(scene => scene.time % hour == 0 and is_in_the_sun(scene))
-}
-
-pub fn is_in_the_sun(scene: Scene) -> Bool {
-  sun = sunlit_room(scene.time)
-  match scene.cat {
-    :basket => false
-    :on(thing) => thing.room == sun
-    :knees(who) => scene.after.person(who).place == :room(sun)
-  }
-}

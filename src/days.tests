@@ -24,13 +24,6 @@ test "left alone, the household has one talk, and with help it has them all" {
   expect perfect_day().household().said.size == Talk.all.size
 }
 
-test "the sun moves on from a cat that stays put" {
-  expect whole_day([]).hours_of_sun() == 0
-  expect perfect_day().hours_of_sun() == 10
-  expect whole_day(List.filled(10, Spot.on(:coat))).hours_of_sun() == 2
-  expect whole_day([Spot.basket, :basket] + List.filled(8, Spot.knees(:albert))).hours_of_sun() == 1
-}
-
 test "the comparison day is one that could have been played" (picks: [u8; 10], first: NapCount) {
   day = picked_day(picks)
   expect day.in_basket_from(first) == whole_day(copy day.naps[..first])

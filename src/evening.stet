@@ -4,6 +4,7 @@ import ./errands { Errand }
 import ./matters { Matter, Outcome, has_martin_owned_up }
 import ./page { Page }
 import ./scenes { Scene }
+import ./sunshine { hours_of_sun }
 import ./talks { Talk }
 
 pub table Supper | label: Str   | line: Str {
@@ -36,7 +37,7 @@ pub fn tell_evening(edit page: Page, day: Day) {
   for matter in Matter.all { page.paragraph(outcome_line(matter, matter.outcome(lived))) }
   page.paragraph(closing_line(lived, said))
   page.paragraph(
-    "They had {said.size} of the {Talk.all.size} conversations that they were avoiding. You had {day.hours_of_sun()} of the {naps_in_a_day} hours of sun, which is the figure that matters."
+    "They had {said.size} of the {Talk.all.size} conversations that they were avoiding. You had {hours_of_sun(lived)} of the {naps_in_a_day} hours of sun, which is the figure that matters."
   )
 }
 

@@ -13,6 +13,7 @@ import ./page { Page, clock_text, width }
 import ./people { Act }
 import ./reader { Entry, entries }
 import ./scenes { Scene }
+import ./sunshine { hours_of_sun }
 import ./talks { Talk }
 import ./telltales { things_shown_in_use }
 import ./walk { each_situation }
@@ -112,7 +113,7 @@ test "going without a nap never gets the cat more sun" {
   each_situation(day => {
     if day.cat() is not :knees(_) { return }
     for number in 0..day.naps.size {
-      expect day.without_nap(number).hours_of_sun() <= day.hours_of_sun()
+      expect hours_of_sun(day.without_nap(number).scenes()) <= hours_of_sun(day.scenes())
     }
   })
 }

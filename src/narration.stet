@@ -1,12 +1,13 @@
 // Tells what happened while the cat slept. It hears everything, and cares about none of it.
 import ./cat_words { refusal_line, settling_line, spot_label }
-import ./days { Day, is_in_the_sun }
+import ./days { Day }
 import ./dialogue { SmallTalk }
 import ./errand_words { aim_of, doing_line }
 import ./house { Room, Who }
 import ./page { Page, listed, margin }
 import ./people { Act }
 import ./scenes { Scene }
+import ./sunshine { is_in_the_sun }
 import ./talks { Talk }
 
 // Tells the day's latest hour.
