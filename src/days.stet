@@ -1,10 +1,10 @@
 // A day is nothing but the cat's naps. Everything else is worked out from them, so two days can't
 // differ in any other way.
 import ./house { Spot, Time, Who, breakfast_time, half_hour, hour, sunlit_room, supper_time }
-import ./people { Person }
 import ./scenes { Household, Scene }
 import ./spots { is_free, is_free_in, spots_on_offer }
 import ./talks { Talk }
+import ./wearing
 
 pub const naps_in_a_day = (supper_time - breakfast_time) / hour
 
@@ -14,18 +14,7 @@ pub type NapNumber = Int where 0 <= it < naps_in_a_day
 pub type Day { pub readonly naps: List<Spot> = [] }
   claim @naps.size <= naps_in_a_day
   // In any day, whether it's played or supposed, nobody wears what the cat is on.
-  claim every half in 0..2 * @naps.size { not is_worn(@naps[half / 2], @naps, half + 1) }
-
-// How this many half hours of these naps leave somebody. Day's own claim can't ask its scenes.
-spec fn person_after(naps: [Spot], halves: Int, who: Who) -> Person {
-  if not (0 < halves <= 2 * min(naps.size, naps_in_a_day)) { return Person.at_breakfast(who) }
-  half = halves - 1
-  person_after(naps, half, who).act(breakfast_time + half * half_hour, naps[half / 2]).person
-}
-
-spec fn is_worn(spot: Spot, naps: [Spot], halves: Int) -> Bool {
-  spot is :on(thing) and any who: Who { person_after(naps, halves, who).wearing == thing }
-}
+  claim wearing.is_never_on_what_is_worn(@naps)
 
 pub fn Day.new() -> Day { Day {} }
 
@@ -54,7 +43,9 @@ pub fn Day.scenes(self) -> List<Scene> uses nothing {
   claim every at, scene in result { has_only_new_talks(scene, before_scene(result, at)) }
   claim every at, scene in result { scene.after.time == breakfast_time + (at + 1) * half_hour }
   claim every at, scene in result {
-    every who: Who { scene.after.person(who) == person_after(@naps, at + 1, who) }
+    every who: Who {
+      scene.after.person(who) == wearing.person_after(@naps, at + 1, who)
+    }
   }
 
   // Nobody wears what the cat is on.
@@ -85,7 +76,7 @@ pub fn Day.household(self) -> Household {
   claim result == before_scene(@scenes(), 2 * @naps.size)
   claim result.time == @time()
   claim every who: Who {
-    result.person(who) == person_after(@naps, 2 * @naps.size, who)
+    result.person(who) == wearing.person_after(@naps, 2 * @naps.size, who)
   }
 
   @scenes().last()?.after else Household.at_breakfast()
@@ -108,9 +99,16 @@ pub fn Day.sleep(edit self, spot: Spot) -> Bool {
   claim @naps == if result { old @naps + [spot] } else { old @naps }
 
   if @is_over() or not @spots().has(spot) { return false }
-  proof nothing_is_put_on_from_under_the_cat(@naps, spot)
-  @naps.push(spot)
+  @add_nap(spot)
   true
+}
+
+fn Day.add_nap(edit self, spot: Spot) {
+  proved require not @is_over() and not wearing.is_worn(spot, @naps, 2 * @naps.size)
+  claim @naps == old @naps + [spot]
+
+  proof wearing.nothing_is_put_on_from_under_the_cat(@naps, spot)
+  @naps.push(spot)
 }
 
 // The day as it was when this many naps had been slept.
@@ -118,7 +116,7 @@ pub fn Day.as_of(self, count: NapCount) -> Day {
   require count <= @naps.size
   claim result.naps == @naps[..count]
 
-  proof people_depend_only_on_earlier_naps(@naps, @naps[..count], 2 * count)
+  proof wearing.people_depend_only_on_earlier_naps(@naps, @naps[..count], 2 * count)
   Day { naps: @naps[..count] }
 }
 
@@ -131,7 +129,7 @@ pub fn Day.in_basket_from(self, first: NapCount) -> Day {
   }
 
   naps = List.filled_by(@naps.size, at => if at < first { @naps[at] } else { :basket })
-  proof people_depend_only_on_earlier_naps(@naps, naps, 2 * first)
+  proof wearing.people_depend_only_on_earlier_naps(@naps, naps, 2 * first)
   Day { naps }
 }
 
@@ -148,12 +146,9 @@ pub fn Day.without_nap(self, number: NapNumber) -> Day {
   }
 
   var other = @as_of(number)
-  proof nothing_is_put_on_from_under_the_cat(other.naps, :basket)
-  other.naps.push(:basket)
+  other.add_nap(:basket)
   for at in number + 1..@naps.size {
-    nap = if is_free(@naps[at], other.household()) { @naps[at] } else { :basket }
-    proof nothing_is_put_on_from_under_the_cat(other.naps, nap)
-    other.naps.push(nap)
+    other.add_nap(if is_free(@naps[at], other.household()) { @naps[at] } else { :basket })
   }
 
   other
@@ -188,25 +183,4 @@ pub proof fn going_without_the_last_nap_is_going_to_the_basket(day: Day) {
   claim if day.without_nap(naps_in_a_day - 1) returns other {
     other == day.in_basket_from(naps_in_a_day - 1)
   }
-}
-
-proof fn people_depend_only_on_earlier_naps(a: [Spot], b: [Spot], halves: Size) {
-  require halves <= 2 * a.size and halves <= 2 * b.size
-  require every at in 0..(halves + 1) / 2 { a[at] == b[at] }
-  claim every count in 0..=halves, who: Who {
-    person_after(a, count, who) == person_after(b, count, who)
-  }
-
-  if halves > 0 { people_depend_only_on_earlier_naps(a, b, halves - 1) }
-}
-
-// A nap keeps Day's claim if its thing isn't being worn as the hour begins.
-proof fn nothing_is_put_on_from_under_the_cat(naps: [Spot], spot: Spot) {
-  require naps.size < naps_in_a_day and not is_worn(spot, naps, 2 * naps.size)
-  require every half in 0..2 * naps.size { not is_worn(naps[half / 2], naps, half + 1) }
-  claim every half in 0..2 * naps.size + 2 {
-    not is_worn((naps + [spot])[half / 2], naps + [spot], half + 1)
-  }
-
-  people_depend_only_on_earlier_naps(naps, naps + [spot], 2 * naps.size)
 }
