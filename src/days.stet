@@ -1,5 +1,7 @@
 // A day is nothing but the cat's naps. Everything else is worked out from them, so two days can't
 // differ in any other way.
+part supposed_days
+
 import ./house { Spot, Time, Who, breakfast_time, half_hour, hour, sunlit_room, supper_time }
 import ./scenes { Household, Scene }
 import ./spots { is_free, is_free_in, spots_on_offer }
@@ -62,16 +64,6 @@ pub fn Day.scenes(self) -> List<Scene> uses nothing {
   lived
 }
 
-// However much later in the day it is, a talk is remembered, and isn't had again.
-pub proof fn no_talk_is_repeated(day: Day, talk: Talk, earlier: Size, later: Size) {
-  require earlier < later < 2 * day.naps.size
-  claim if day.scenes() returns lived and lived[earlier].talks.has(talk) {
-    lived[later].after.said.has(talk) and not lived[later].talks.has(talk)
-  }
-
-  if earlier + 1 < later { no_talk_is_repeated(day, talk, earlier, later - 1) }
-}
-
 pub fn Day.household(self) -> Household {
   claim result == before_scene(@scenes(), 2 * @naps.size)
   claim result.time == @time()
@@ -120,38 +112,14 @@ pub fn Day.as_of(self, count: NapCount) -> Day {
   Day { naps: @naps[..count] }
 }
 
-// The comparison day: the same naps up to number `first`, and the basket from then on.
-pub fn Day.in_basket_from(self, first: NapCount) -> Day {
-  require first <= @naps.size
-  claim result.naps.size == @naps.size
-  claim every at, nap in result.naps {
-    nap == if at < first { @naps[at] } else { :basket }
+// However much later in the day it is, a talk is remembered, and isn't had again.
+pub proof fn no_talk_is_repeated(day: Day, talk: Talk, earlier: Size, later: Size) {
+  require earlier < later < 2 * day.naps.size
+  claim if day.scenes() returns lived and lived[earlier].talks.has(talk) {
+    lived[later].after.said.has(talk) and not lived[later].talks.has(talk)
   }
 
-  naps = List.filled_by(@naps.size, at => if at < first { @naps[at] } else { :basket })
-  proof wearing.people_depend_only_on_earlier_naps(@naps, naps, 2 * first)
-  Day { naps }
-}
-
-// The other comparison day: this one nap in the basket, and the rest where they were. That may
-// leave a later nap's thing in use, or its knees on their feet, and then it's spent in the basket
-// too.
-pub fn Day.without_nap(self, number: NapNumber) -> Day {
-  require number < @naps.size
-  claim result.naps.size == @naps.size
-  claim result.naps[..number] == @naps[..number] and result.naps[number] == :basket
-  claim every at in number + 1..@naps.size {
-    result.naps[at]
-      == if is_free(@naps[at], result.as_of(at).household()) { @naps[at] } else { :basket }
-  }
-
-  var other = @as_of(number)
-  other.add_nap(:basket)
-  for at in number + 1..@naps.size {
-    other.add_nap(if is_free(@naps[at], other.household()) { @naps[at] } else { :basket })
-  }
-
-  other
+  if earlier + 1 < later { no_talk_is_repeated(day, talk, earlier, later - 1) }
 }
 
 // Two days are the same in every respect for as long as the cat has slept in the same places.
@@ -163,24 +131,4 @@ pub proof fn days_differ_only_through_the_cat(a: Day, b: Day, half: Size) {
   }
 
   if half > 0 { days_differ_only_through_the_cat(a, b, half - 1) }
-}
-
-// Until the hour that's named, going without a nap changes nothing.
-pub proof fn nothing_differs_before_the_missing_nap(day: Day, number: NapNumber, half: Size) {
-  require half / 2 < number < day.naps.size
-  claim if day.without_nap(number) returns other
-      and day.scenes() returns ours
-      and other.scenes() returns theirs {
-    ours[half] == theirs[half]
-  }
-
-  if day.without_nap(number) returns other { days_differ_only_through_the_cat(day, other, half) }
-}
-
-// "without 5" and "what if 5" suppose the same day.
-pub proof fn going_without_the_last_nap_is_going_to_the_basket(day: Day) {
-  require day.is_over()
-  claim if day.without_nap(naps_in_a_day - 1) returns other {
-    other == day.in_basket_from(naps_in_a_day - 1)
-  }
 }
