@@ -1,10 +1,10 @@
 // What people say when they're alone together, and what they nearly say.
-import ./house { Who }
 import ./matters { Matter }
 import ./scenes { Scene }
+import ./small_talk { SmallTalk }
 import ./talks { Talk }
 
-// Completes "Martin and Albert talked about".
+// Ends a talk's title in a report, as in "Martin and Albert, about park benches".
 pub table topic(talk: Talk) -> Str {
   :bench      => "park benches"
   :job        => "the office"
@@ -80,38 +80,22 @@ pub fn talk_lines(talk: Talk, lived: [Scene]) -> List<Text> {
 
 fn is_lost(matter: Matter, lived: [Scene]) -> Bool { matter.outcome(lived).is_lost() }
 
-// What passes between two people who are alone, but have no talk. `waiting` is the next that they
-// have yet to have. Each small talk has a line of its own.
-pub data SmallTalk { first: Who, second: Who, waiting: Talk? }
-
-pub fn SmallTalk.between(first: Who, second: Who, said: [Talk]) -> SmallTalk {
-  theirs = talks_between(first, second)
-  SmallTalk { first, second, waiting: theirs.first_where(talk => not said.has(talk)) }
-}
-
-fn talks_between(a: Who, b: Who) -> List<Talk> {
-  Talk.all.filter(talk => talk.involves(a) and talk.involves(b))
-}
-
-// If a talk is waiting, this hints at what it needs.
-pub fn quiet_line(small_talk: SmallTalk) -> Str {
-  match small_talk.waiting {
-    some(:job) => "Ruth asks how things are at the office. \"Oh, you know,\" says Martin. He would have to hear it from a man who'd been through it, first."
-    some(:burden) => "\"Ruth,\" says Albert, and then, \"it looks like rain.\" He won't say it until somebody younger makes him."
-    some(_) => panic("no other talk keeps two people waiting when they're alone")
-    none => afterglow(talks_between(small_talk.first, small_talk.second)[0])
+// If a conversation is waiting, the line gives a clue to what it needs.
+pub fn small_talk_line(small_talk: SmallTalk) -> Str {
+  match (small_talk.first, small_talk.second, small_talk.waiting) {
+    (:ruth, :martin, some(:job)) => "Ruth asks how things are at the office. \"Oh, you know,\" says Martin. He would have to hear it from a man who'd been through it, first."
+    (:ruth, :martin, none) => "Martin bumps his head against Ruth's. So they can be taught."
+    (:ruth, :nell, none) => "Nell asks Ruth whether limpets have faces. It seems that they do."
+    (:ruth, :albert, some(:burden)) => "\"Ruth,\" says Albert, and then, \"it looks like rain.\" He won't say it until somebody younger makes him."
+    (:ruth, :albert, none) => "Ruth picks a thread off Albert, and goes on picking after it's gone."
+    (:martin, :nell, none) => "Nell leans on Martin in passing, as you would on a table leg."
+    (:martin, :albert, none) => "Martin and Albert say nothing, side by side. It's nearly feline."
+    (:nell, :albert, none) => "Albert hums a bar at Nell, too fast. She hums it back."
+    else => panic("no other talk keeps two people waiting when they're alone")
   }
 }
 
-table afterglow(talk: Talk) -> Str {
-  :bench         => "Martin and Albert say nothing, side by side. It's nearly feline."
-  :job or :offer => "Martin bumps his head against Ruth's. So they can be taught."
-  :park          => "Nell leans on Martin in passing, as you would on a table leg."
-  :rock_pools    => "Nell asks Ruth whether limpets have faces. It seems that they do."
-  :edie          => "Albert hums a bar at Nell, too fast. She hums it back."
-  :burden        => "Ruth picks a thread off Albert, and goes on picking after it's gone."
-}
-
-pub fn crowded_line(talk: Talk, others: Str) -> Text {
+// For two people whose conversation is ready, but who aren't alone.
+pub fn weather_line(talk: Talk, others: Str) -> Text {
   "{talk.first.label} and {talk.second.label} have something to say, but not in front of {others}. The weather is gone into."
 }

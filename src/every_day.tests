@@ -244,7 +244,7 @@ test "the player never reads of anyone talking to somebody who isn't there" {
   expect unheard.keys() == []
 }
 
-test "a hint is given only while it's true" {
+test "what's said to be holding up a talk really is" {
   set_time_limit(120s)
   each_entry((entry, scene) => {
     said = scene.after.said

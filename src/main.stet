@@ -8,8 +8,8 @@ import ./page { Page }
 
 // All dialogue goes through the function that's proved to put its speakers in one room.
 claim never uses dialogue.talk_lines except [narration.tell_scene]
-claim never uses dialogue.quiet_line except [narration.tell_scene]
-claim never uses dialogue.crowded_line except [narration.tell_scene]
+claim never uses dialogue.small_talk_line except [narration.tell_scene]
+claim never uses dialogue.weather_line except [narration.tell_scene]
 
 // Play a cat whose only power is choosing where to sleep. Type "help" in the game for its commands.
 data Options {}

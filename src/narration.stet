@@ -1,12 +1,13 @@
 // Tells what happened while the cat slept. It hears everything, and cares about none of it.
 import ./cat_words { refusal_line, settling_line, spot_label }
 import ./days { Day }
-import ./dialogue { SmallTalk }
+import ./dialogue
 import ./errand_words { aim_of, doing_line }
 import ./house { Room, Who }
 import ./page { Page, listed, margin }
 import ./people { Act }
 import ./scenes { Scene }
+import ./small_talk { new_company, small_talk_in }
 import ./sunshine { is_in_the_sun }
 import ./talks { Talk }
 
@@ -45,15 +46,18 @@ spec fn are_together(lived: [Scene], a: Who, b: Who) -> Bool {
 // Tells the last of these scenes. Those before it say what is already old news.
 fn tell_scene(edit page: Page, lived: [Scene]) {
   // People talk only when they share a room, whether it's small talk or one of the conversations.
-  claim before dialogue.quiet_line(talk) { are_together(lived, talk.first, talk.second) }
-  claim before dialogue.crowded_line(talk, _) { are_together(lived, talk.first, talk.second) }
+  claim before dialogue.small_talk_line(small_talk) {
+    are_together(lived, small_talk.first, small_talk.second)
+  }
+
+  claim before dialogue.weather_line(talk, _) { are_together(lived, talk.first, talk.second) }
   claim before dialogue.talk_lines(talk, _) {
     are_together(lived, talk.first, talk.second) and lived[lived.size - 1].talks.has(talk)
   }
 
   // No small talk is told if it came up earlier in the day.
-  claim before dialogue.quiet_line(talk) {
-    every at in 0..lived.size - 1, room: Room { small_talk_in(room, lived, at) != talk }
+  claim before dialogue.small_talk_line(small_talk) {
+    every at in 0..lived.size - 1, room: Room { small_talk_in(room, lived, at) != small_talk }
   }
 
   scene = lived[lived.size - 1]
@@ -87,38 +91,26 @@ fn tell_talk(edit page: Page, talk: Talk, lived: [Scene]) {
   for line in dialogue.talk_lines(talk, lived) { page.hang(margin, line) }
 }
 
-// Those who come together in this room in scene number `at`, unless they have a talk.
-fn new_company(room: Room, lived: [Scene], at: Int) -> List<Who> {
-  company = lived[at].after.who_is_in(room)
-  if lived.get(at - 1) is some(earlier) and earlier.after.who_is_in(room) == company { return [] }
-  if lived[at].talks.any(talk => company.has(talk.first)) { return [] }
-  company
-}
-
-// The small talk that comes up there and then, whether or not it's told.
-fn small_talk_in(room: Room, lived: [Scene], at: Int) -> SmallTalk? {
-  [a, b] = new_company(room, lived, at) else return none
-  SmallTalk.between(a, b, lived[at].after.said)
-}
-
-// Remarks on people who have just come together in this room, and don't have a talk.
+// Remarks on people who have just come together in this room, and have no conversation. Small talk
+// that came up earlier in the day is left out, with nothing in its place.
 fn company_line(room: Room, lived: [Scene]) -> Text? {
   now = lived.size - 1
-  if small_talk_in(room, lived, now) is some(small_talk) {
-    for at in 0..now {
-      if Room.all.any(other => small_talk_in(other, lived, at) == small_talk) { return none }
-    }
-
-    return dialogue.quiet_line(small_talk)
+  match small_talk_in(room, lived, now) {
+    some(small_talk) if small_talk.is_a_repeat(lived, now) => none
+    some(small_talk) => dialogue.small_talk_line(small_talk)
+    none => weather_line_in(room, lived, now)
   }
+}
 
+// The weather comes up whenever new company keeps two people from their conversation.
+fn weather_line_in(room: Room, lived: [Scene], now: Int) -> Text? {
   company = new_company(room, lived, now)
   talk = try Talk.all.first_where(talk => {
     talk.is_ready(lived[now].after.said) and company.has(talk.first) and company.has(talk.second)
   })
 
   others: List<Text> = company.filter(who => not talk.involves(who)).map(who => who.label)
-  dialogue.crowded_line(talk, listed(others))
+  dialogue.weather_line(talk, listed(others))
 }
 
 fn act_line(act: Act, previous: Act?, said: [Talk]) -> Text? {

@@ -35,7 +35,7 @@ test "a talk is told where it happens, and only once" {
   expect not told([:on(:coat), :basket]).contains("bench")
 }
 
-test "a talk that isn't ready, or is overheard, leaves a hint" {
+test "a talk gives way to small talk if it isn't ready, and to the weather if it's overheard" {
   expect told([:basket, :basket, :knees(:albert)]).contains("until somebody younger makes him")
   expect told([:on(:coat), :basket, :basket, :on(:letter), :on(:typewriter), :basket])
     .contains("Ruth and Martin have something to say, but not in front of Albert.")
