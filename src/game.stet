@@ -2,15 +2,13 @@
 import ./cat_words { spot_label }
 import ./commands { Command }
 import ./comparison
-import ./days { Day }
+import ./days { Day, NapCount }
 import ./evening
 import ./forecast
 import ./hints
 import ./house { Spot, sunlit_room }
 import ./narration
 import ./page { Page, capitalized, clock_text, listed }
-
-const too_early = "It's too early to wonder. Ask after supper."
 
 pub type Game { pub readonly day: Day, pub readonly is_finished: Bool = false }
 
@@ -88,57 +86,76 @@ fn Game.obey(edit self, command: Command) -> Page {
 
   var page = Page.new()
   match command {
-    :sleep(spot) => if @day.sleep(spot) {
-      narration.tell_hour(edit page, @day)
-      if @day.is_over() { evening.tell_evening(edit page, @day) }
-      @tell_prompt(edit page)
-    } else {
-      page.paragraph(why_not(@day, spot))
-    }
-    :what_if(first) => if @day.is_over() {
-      comparison.tell_what_if(edit page, @day, first)
-    } else {
-      page.paragraph(too_early)
-    }
-    :without(number) => if @day.is_over() {
-      comparison.tell_without(edit page, @day, number)
-    } else {
-      page.paragraph(too_early)
-    }
+    :sleep(spot) => @sleep(edit page, spot)
+    :what_if(_) | :without(_) if not @day.is_over() =>
+      page.paragraph("It's too early to wonder. Ask after supper.")
+    :what_if(first) => comparison.tell_what_if(edit page, @day, first)
+    :without(number) => comparison.tell_without(edit page, @day, number)
     :hint(none) => hints.tell_standings(edit page, @day)
     :hint(some(goal)) => hints.tell_hint(edit page, @day, goal)
-    :back(first) => {
-      kept = first else (@day.naps.size - 1)
-      if 0 <= kept < @day.naps.size {
-        @day = @day.as_of(kept)
-        page.paragraph("You must have dreamt it.")
-        @tell_prompt(edit page)
-      } else {
-        page.paragraph("You haven't slept that far.")
-      }
-    }
+    :back(named) => @go_back(edit page, named)
     :look => @tell_prompt(edit page)
-    :listen => if @day.is_over() {
-      page.paragraph("Cutlery.")
-    } else {
-      forecast.tell_plans(edit page, @day)
-      @tell_prompt(edit page)
-    }
-    :again => {
-      @day = Day.new()
-      page.paragraph("It's morning. For a cat, it is always the same one.")
-      @tell_prompt(edit page)
-    }
+    :listen => @listen(edit page)
+    :again => @start_over(edit page)
     :help => tell_help(edit page)
-    :quit => {
-      @is_finished = true
-      page.paragraph("You leave, without saying why.")
-    }
+    :quit => @quit(edit page)
     :unclear =>
       page.paragraph("You ignore that, as you would anything. (Try \"look\" or \"help\".)")
   }
 
   page
+}
+
+fn Game.sleep(edit self, edit page: Page, spot: Spot) {
+  if not @day.sleep(spot) {
+    page.paragraph(why_not(@day, spot))
+    return
+  }
+
+  narration.tell_hour(edit page, @day)
+  if @day.is_over() { evening.tell_evening(edit page, @day) }
+  @tell_prompt(edit page)
+}
+
+fn Game.go_back(edit self, edit page: Page, named: NapCount?) {
+  first = first_nap_to_take_back(@day, named) else {
+    page.paragraph("You haven't slept that far.")
+    return
+  }
+
+  @day = @day.as_of(first)
+  page.paragraph("You must have dreamt it.")
+  @tell_prompt(edit page)
+}
+
+// The nap that was named, or else the latest. It's none if no such nap has been slept.
+fn first_nap_to_take_back(day: Day, named: NapCount?) -> NapCount? {
+  match named {
+    some(number) if number < day.naps.size => number
+    none if not day.naps.is_empty() => day.naps.size - 1
+    else => none
+  }
+}
+
+fn Game.listen(self, edit page: Page) {
+  if @day.is_over() {
+    page.paragraph("Cutlery.")
+    return
+  }
+
+  forecast.tell_plans(edit page, @day)
+  @tell_prompt(edit page)
+}
+
+fn Game.start_over(edit self, edit page: Page) {
+  @day = Day.new()
+  page.paragraph("It's morning. For a cat, it is always the same one.")
+  @tell_prompt(edit page)
+}
+
+fn Game.quit(edit self, edit page: Page) {
+  @is_finished = true
+  page.paragraph("You leave, without saying why.")
 }
 
 fn Game.tell_prompt(self, edit page: Page) {
