@@ -2,24 +2,22 @@
 import ./cat_words { settling_line }
 import ./comparison
 import ./days { Day }
-import ./errand_words { doing_line }
 import ./evening
 import ./example_days { picked_day }
 import ./forecast
 import ./house { Room, Who }
-import ./narration
 import ./page { Page, clock_text }
 import ./reader { Entry, entries }
 import ./talks { Talk }
+import ./telling { doing_in, latest_hour_page }
 import ./walk { each_route, each_situation }
 
 test "the cat is told of as settling just when it has moved" {
   set_time_limit(120s)
   each_situation(day => {
-    var page = Page.new()
-    narration.tell_hour(edit page, day)
+    prose = latest_hour_page(day).prose()
     earlier = day.naps.get(day.naps.size - 2) else :basket
-    expect page.prose().starts_with(settling_line(day.cat())) == (day.cat() != earlier)
+    expect prose.starts_with(settling_line(day.cat())) == (day.cat() != earlier)
   })
 }
 
@@ -33,9 +31,8 @@ test "nobody goes back to a room that they haven't been in" {
   each_route(who, day => {
     lived = day.scenes()
     for at in lived.size - 2..lived.size {
-      act = lived[at].acts[Int(who)]
-      line = doing_line(act, lived[at].said_before()) else continue
-      if act.person.place is :room(room) and is_a_return(line, room) {
+      line = doing_in(lived[at], who) else continue
+      if lived[at].after.person(who).place is :room(room) and is_a_return(line, room) {
         expect lived[..at].any(scene => scene.after.who_is_in(room).has(who))
       }
     }
@@ -47,7 +44,7 @@ fn each_doing(who: Who, visit: fn(Str, Str)) {
   each_route(who, day => {
     var earlier = ""
     for at, scene in day.scenes() {
-      line = doing_line(scene.acts[Int(who)], scene.said_before()) else continue
+      line = doing_in(scene, who) else continue
       if at / 2 == day.naps.size - 1 { visit(line, earlier) }
       earlier.add("{line} ")
     }
@@ -122,10 +119,9 @@ test "nobody keeps up a pretence, or plans to, after the talk that ends it" {
   set_time_limit(120s)
   each_situation(day => {
     lived = day.scenes()
-    var hour = Page.new(), plans = Page.new()
-    narration.tell_hour(edit hour, day)
+    var plans = Page.new()
     if not day.is_over() { forecast.tell_plans(edit plans, day) }
-    expect stale_pretences(hour, lived[lived.size - 2].said_before()) == []
+    expect stale_pretences(latest_hour_page(day), lived[lived.size - 2].said_before()) == []
     expect stale_pretences(plans, day.household().said) == []
   })
 }
@@ -159,9 +155,7 @@ test "the day is summed up only by things that were done in it" {
     evening.tell_evening(edit page, day)
     comparison.tell_what_if(edit page, day, 0)
     summary = page.prose()
-    done = day.scenes()
-      .flat_map(scene => scene.acts.filter_map(act => doing_line(act, scene.said_before())))
-      .join(" ")
+    done = day.scenes().flat_map(scene => Who.all.filter_map(who => doing_in(scene, who))).join(" ")
 
     expect grounds.filter(((said, ground)) => summary.contains(said) and not done.contains(ground))
       == []
@@ -208,9 +202,9 @@ const recurring: List<Str> = [
 
 // All that the day's pages tell, leaving out the conversations and the lines that may recur.
 fn told_in(day: Day) -> List<Entry> {
-  var page = Page.new()
-  for count in 1..=day.naps.size { narration.tell_hour(edit page, day.as_of(count)) }
-  entries(page).filter(entry => {
+  var told = List<Entry>()
+  for count in 1..=day.naps.size { told.extend(entries(latest_hour_page(day.as_of(count)))) }
+  told.filter(entry => {
     not entry.is_set_apart and not recurring.any(phrase => entry.text.contains(phrase))
   })
 }

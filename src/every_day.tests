@@ -8,13 +8,13 @@ import ./evening { tell_evening }
 import ./forecast
 import ./house { Room, Thing, Who }
 import ./matters { Matter, Outcome }
-import ./narration
-import ./page { Page, clock_text, width }
+import ./page { clock_text, width }
 import ./people { Act }
 import ./reader { Entry, entries }
 import ./scenes { Scene }
 import ./sunshine { hours_of_sun }
 import ./talks { Talk }
+import ./telling { doing_in, latest_hour_page }
 import ./telltales { things_shown_in_use }
 import ./walk { each_situation }
 
@@ -93,8 +93,7 @@ test "every errand, outcome and obstacle that was written can be reached" {
 test "every hour and every evening can be told, and fits the page" {
   set_time_limit(120s)
   each_situation(day => {
-    var page = Page.new()
-    narration.tell_hour(edit page, day)
+    var page = latest_hour_page(day)
     if day.is_over() {
       tell_evening(edit page, day)
       comparison.tell_what_if(edit page, day, 0)
@@ -126,7 +125,7 @@ test "what's said in town agrees with how the day ends" {
       for matter in Matter.all {
         act = scene.acts[Int(matter.owner)]
         if act.deed == :begins and act.errand.gives_answer() {
-          is_retold = doing_line(act, scene.said_before()) != doing_line(act, [])
+          is_retold = doing_in(scene, matter.owner) != doing_line(act, [])
           expect is_retold == (matter.outcome(lived) == :saved)
         }
       }
@@ -147,11 +146,9 @@ test "a talk has its regret just when something has been given up" {
     for scene in day.scenes().last_items(2) {
       for (talk, matter, regret) in regrets {
         if not scene.talks.has(talk) { continue }
-        var page = Page.new()
-        narration.tell_hour(edit page, day)
         is_given_up =
           scene.after.person(matter.owner).has_answered and matter.outcome(day.scenes()) != :saved
-        expect page.prose().contains(regret) == is_given_up
+        expect latest_hour_page(day).prose().contains(regret) == is_given_up
       }
     }
   })
@@ -181,9 +178,9 @@ test "an errand's line names whoever does it, and nobody else" {
   set_time_limit(120s)
   each_situation(day => {
     for scene in day.scenes().last_items(2) {
-      for act in scene.acts {
-        line = doing_line(act, scene.said_before()) else continue
-        expect Who.all.filter(who => line.contains(who.label)) == [act.person.who]
+      for doer in Who.all {
+        line = doing_in(scene, doer) else continue
+        expect Who.all.filter(who => line.contains(who.label)) == [doer]
       }
     }
   })
@@ -192,9 +189,7 @@ test "an errand's line names whoever does it, and nobody else" {
 // Visits all that the player can be told during the day, with the scene at the time in its margin.
 fn each_entry(visit: fn(Entry, Scene)) {
   each_situation(day => {
-    var page = Page.new()
-    narration.tell_hour(edit page, day)
-    told = entries(page)
+    told = entries(latest_hour_page(day))
     latest = copy day.scenes().last_items(2)
     expect Set.of(told.map(entry => entry.clock))
       == Set.of(latest.map(scene => clock_text(scene.time)))

@@ -1,11 +1,8 @@
 import ./example_days { begun_with }
 import ./house { Spot }
+import ./telling { latest_hour_page }
 
-fn told(naps: List<Spot>) -> Text {
-  var page = Page.new()
-  tell_hour(edit page, begun_with(naps))
-  page.prose()
-}
+fn told(naps: List<Spot>) -> Text { latest_hour_page(begun_with(naps)).prose() }
 
 test "an obstacle is told first, and its fallback half an hour later" {
   prose = told([:on(:coat)])

@@ -1,12 +1,12 @@
 // Walks through every situation that a player can bring about.
 import ./days { Day, naps_in_a_day }
-import ./errand_words { doing_line }
 import ./errands { Errand }
 import ./evening { supper_of }
 import ./house { Who }
 import ./matters { Matter }
 import ./people { Deed }
 import ./talks { Talk }
+import ./telling { doing_in }
 
 // Days with the same key go on in the same way, so it's enough to follow one of them.
 fn situation(day: Day) -> Text {
@@ -34,8 +34,7 @@ pub fn each_route(who: Who, visit: fn(Day)) {
 fn route(day: Day, who: Who) -> List<(Errand, Deed, Text)> {
   day.scenes().map(scene => {
     act = scene.acts[Int(who)]
-    line: Text = doing_line(act, scene.said_before()) else ""
-    (act.errand, act.deed, line)
+    (act.errand, act.deed, doing_in(scene, who) else "")
   })
 }
 
