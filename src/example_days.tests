@@ -1,6 +1,9 @@
-// Days that several modules' tests use.
+// Days that several modules' tests use, and how a player would type them.
 import ./days { Day }
 import ./house { Spot }
+
+// The hour of each nap, on the face of the clock. It's typed out so as not to rely on the game.
+pub const nap_hours = [8, 9, 10, 11, 12, 1, 2, 3, 4, 5]
 
 // A day that begins with these naps.
 pub fn begun_with(naps: List<Spot>) -> Day {
@@ -40,4 +43,12 @@ pub fn perfect_day() -> Day {
     :on(:cardigan),
     :on(:boots),
   ])
+}
+
+// The number that each of this day's naps had on its menu.
+pub fn menu_numbers(day: Day) -> List<Text> {
+  List.filled_by(day.naps.size, nap => {
+    row = day.as_of(nap).spots().find(day.naps[nap]) else panic("the nap was on offer")
+    "{row + 1}"
+  })
 }

@@ -1,5 +1,5 @@
 import ./days { NapCount }
-import ./example_days { picked_day }
+import ./example_days { nap_hours, picked_day }
 import ./house { Who }
 import ./walk { each_situation }
 
@@ -86,7 +86,7 @@ test "going back leaves the game that the earlier naps alone would have" (
 ) {
   naps = copy picked_day(picks).naps[..slept]
   played = game_after(naps)
-  for kept, o_clock in [8, 9, 10, 11, 12, 1, 2, 3, 4, 5] {
+  for kept, o_clock in nap_hours {
     var game = copy played
     answer = game.respond("back {o_clock}").prose()
     if kept < slept {

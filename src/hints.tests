@@ -1,5 +1,6 @@
 // These take hints as a player would, using only what's typed and printed.
 import ./days { NapCount }
+import ./example_days { menu_numbers, picked_day }
 import ./game { Game }
 
 // The spots in the answer to a hint. If it leaves the choice free, that's the whole menu.
@@ -31,9 +32,7 @@ test "after any start, doing as the hints say puts a goal right" (
   set_time_limit(120s)
   (subject, endings) = good_news[Int(goal)]
   var game = Game.new(), latest = ""
-  for pick in start[..slept] {
-    latest = game.respond("{Int(pick) % game.day.spots().size + 1}").prose()
-  }
+  for line in menu_numbers(picked_day(start).as_of(slept)) { latest = game.respond(line).prose() }
 
   if game.respond("hint {subject}").prose().cut_text("(Try ") is (_, some(way_back)) {
     expect game.respond(way_back).prose().starts_with("You must have dreamt it.")

@@ -1,6 +1,7 @@
 // Checks the answers to "what if" and "without" by playing the other day, using only what's typed
 // and printed.
 import ./cat_words { spot_label }
+import ./example_days { menu_numbers, nap_hours, picked_day, whole_day }
 import ./game { Game }
 import ./page { Page }
 import ./reader { Entry, entries }
@@ -18,18 +19,6 @@ fn play(lines: [Text]) -> Played {
 
   expect game.day.is_over()
   Played { game, told, ending }
-}
-
-// The menu numbers that these picks stand for.
-fn choices(picks: [u8; 10]) -> List<Text> {
-  var game = Game.new(), lines = List<Text>()
-  for pick in picks {
-    line = "{Int(pick) % game.day.spots().size + 1}"
-    _ = game.respond(line)
-    lines.push(line)
-  }
-
-  lines
 }
 
 fn Played.doings_not_in(self, other: Played) -> List<Text> {
@@ -122,7 +111,7 @@ fn expect_true_report(answer: Page, ours: Played, theirs: Played) {
 
 fn expect_true_answers(lines: [Text]) {
   ours = play(lines)
-  for naps_kept, o_clock in [8, 9, 10, 11, 12, 1, 2, 3, 4, 5] {
+  for naps_kept, o_clock in nap_hours {
     theirs = play(lines[..naps_kept] + List.filled(10 - naps_kept, "basket"))
     var game = copy ours.game
     answer = game.respond("what if {o_clock}")
@@ -139,7 +128,7 @@ fn expect_true_answers(lines: [Text]) {
 }
 
 test "what if, at any hour, tells what going to the basket then really does" (picks: [u8; 10]) {
-  expect_true_answers(choices(picks))
+  expect_true_answers(menu_numbers(picked_day(picks)))
 }
 
 test "what if tells the truth about the perfect day" {
@@ -169,7 +158,7 @@ fn lines_without(ours: Played, number: Int) -> List<Text>? {
 
 fn expect_true_answers_without(lines: [Text]) {
   ours = play(lines)
-  for number, o_clock in [8, 9, 10, 11, 12, 1, 2, 3, 4, 5] {
+  for number, o_clock in nap_hours {
     theirs = play(lines_without(ours, number) else continue)
     var game = copy ours.game
     answer = game.respond("without {o_clock}")
@@ -183,16 +172,33 @@ fn expect_true_answers_without(lines: [Text]) {
     expect_true_report(answer, ours, theirs)
     (opening, rest) = prose.cut_text(" in the basket too.")
     for later in number + 1..10 {
-      expect (rest is not none and opening.contains(" {(later + 7) % 12 + 1}:00"))
+      expect (rest is not none and opening.contains(" {nap_hours[later]}:00"))
         == (theirs.game.day.naps[later] != ours.game.day.naps[later])
     }
   }
 }
 
 test "without, at any hour, tells what really comes of the basket for that hour" (picks: [u8; 10]) {
-  expect_true_answers_without(choices(picks))
+  expect_true_answers_without(menu_numbers(picked_day(picks)))
 }
 
 test "without doesn't list small talk among the other doings" {
-  expect_true_answers_without(choices([0, 0, 0, 32, 0, 0, 0, 0, 0, 0]))
+  day = whole_day([
+    :on(:coat),
+    :on(:bread_bin),
+    :on(:bread_bin),
+    :on(:typewriter),
+    :on(:letter),
+    :on(:music),
+    :on(:music),
+    :on(:laundry),
+    :on(:laundry),
+    :on(:coat),
+  ])
+
+  // Without the 1:00 nap, Albert makes small talk. It names Ruth only in quotes, and so could pass
+  // for one of his errands.
+  other = play(menu_numbers(day.without_nap(5)))
+  expect other.told.any(entry => entry.text.contains("it looks like rain"))
+  expect_true_answers_without(menu_numbers(day))
 }
