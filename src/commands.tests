@@ -106,14 +106,27 @@ fn spellings(hours: Int, minutes: Int) -> List<Text> {
   all
 }
 
-test "a time is answered for just if a nap begins then, however it's written" {
+test "every command takes a time just if a nap begins then, however it's written" {
   hours = each(0..24)
   minutes = each(0, 2, 30)
-  expected: Command = if 8 <= hours <= 17 and minutes == 0 { :what_if(hours - 8) } else { :unclear }
-  time = each(spellings(hours, minutes))
-  expect typed("what if {time}") == expected
-  expect typed("What if I'd gone to the basket at {time}?") == expected
-  expect typed("what would have happened had you slept in your basket from {time} on") == expected
+  nap: NapNumber? = if 8 <= hours <= 17 and minutes == 0 { hours - 8 } else { none }
+  for time in spellings(hours, minutes) {
+    questions = [
+      "what if {time}",
+      "What if I'd gone to the basket at {time}?",
+      "what would have happened had you slept in your basket from {time} on",
+    ]
+
+    for question in questions {
+      expect typed(question) == if nap is some(first) { :what_if(first) } else { :unclear }
+    }
+
+    for verb in ["back", "back to", "go back", "Go back to"] {
+      expect typed("{verb} {time}") == if nap is some(first) { :back(first) } else { :unclear }
+    }
+
+    expect typed("without {time}") == if nap is some(number) { :without(number) } else { :unclear }
+  }
 }
 
 test "a question about any other spot is never answered for the basket" {
@@ -192,17 +205,6 @@ test "back may name an hour, and its number is never a count of naps" {
   expect typed(each("back noon", "back to midday", "back 12 noon")) == :back(4)
 }
 
-test "a time can be gone back to just if a nap begins then, however it's written" {
-  hours = each(0..24)
-  minutes = each(0, 2, 30)
-  expected: Command = if 8 <= hours <= 17 and minutes == 0 { :back(hours - 8) } else { :unclear }
-  for time in spellings(hours, minutes) {
-    for verb in ["back", "back to", "go back", "Go back to"] {
-      expect typed("{verb} {time}") == expected
-    }
-  }
-}
-
 test "no other line with back in it takes a nap back" {
   line = each(
     "back to",
@@ -221,13 +223,6 @@ test "no other line with back in it takes a nap back" {
     "undo 11",
   )
   expect typed(line) == :unclear
-}
-
-test "without names a nap just if one begins then, however the time is written" {
-  hours = each(0..24)
-  minutes = each(0, 2, 30)
-  expected: Command = if 8 <= hours <= 17 and minutes == 0 { :without(hours - 8) } else { :unclear }
-  for time in spellings(hours, minutes) { expect typed("without {time}") == expected }
 }
 
 expect typed("Without noon?") == :without(4) and typed("without 1 oclock") == :without(5)

@@ -1,15 +1,14 @@
 // Checks the story in every situation that a player can bring about.
 import ./cat_words { refusal_line }
 import ./comparison
-import ./days { Day }
 import ./errand_words { doing_line }
 import ./errands { Errand, needs_of }
 import ./evening { tell_evening }
 import ./forecast
 import ./house { Room, Thing, Who }
+import ./interruptions { is_anybody_interrupted }
 import ./matters { Matter, Outcome }
 import ./page { clock_text, width }
-import ./people { Act }
 import ./reader { Entry, entries }
 import ./scenes { Scene }
 import ./sunshine { hours_of_sun }
@@ -36,9 +35,7 @@ test "the house always makes physical sense" {
           expect not used.has(thing)
 
           // The cat never snatches a thing from somebody who had begun with it.
-          expect not scene.acts.any(
-            act => act.deed.is_obstacle() and has_begun_before(day, scene, act)
-          )
+          expect not is_anybody_interrupted(scene, day.scenes())
         }
         :knees(who) => {
           expect scene.after.person(who).is_seated and scene.after.person(who).place != :town
@@ -46,13 +43,6 @@ test "the house always makes physical sense" {
         :basket => {}
       }
     }
-  })
-}
-
-fn has_begun_before(day: Day, scene: Scene, act: Act) -> Bool {
-  day.scenes().any(earlier => {
-    earlier.time < scene.time
-      and earlier.acts.any(done => done.errand == act.errand and done.deed == :begins)
   })
 }
 

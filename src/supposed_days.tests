@@ -1,4 +1,5 @@
 import ./example_days { begun_with, perfect_day, picked_day, whole_day }
+import ./interruptions { is_anybody_interrupted }
 
 test "the day that what if supposes is one that could have been played" (
   picks: [u8; 10],
@@ -47,16 +48,12 @@ test "without a nap, the cat still takes nothing from anybody, and lies only on 
   for number in 0..naps_in_a_day {
     lived = day.without_nap(number).scenes()
     expect lived[..2 * number] == day.scenes()[..2 * number]
-    for at, scene in lived {
+    for scene in lived {
       if scene.cat is :knees(who) {
         expect scene.after.person(who).is_seated and scene.after.person(who).place != :town
       }
 
-      for act in scene.acts.filter(act => act.deed.is_obstacle()) {
-        expect not lived[..at].any(
-          earlier => earlier.acts.any(done => done.errand == act.errand and done.deed == :begins)
-        )
-      }
+      expect not is_anybody_interrupted(scene, lived)
     }
   }
 }
