@@ -10,11 +10,11 @@ import ./page { Page, clock_text }
 import ./reader { Entry, entries }
 import ./talks { Talk }
 import ./telling { doing_in, latest_hour_page }
-import ./walk { each_route, each_situation }
+import ./walk { each_route, each_move }
 
 test "the cat is told of as settling just when it has moved" {
   set_time_limit(120s)
-  each_situation(day => {
+  each_move(day => {
     prose = latest_hour_page(day).prose()
     earlier = day.naps.get(day.naps.size - 2) else :basket
     expect prose.starts_with(settling_line(day.cat())) == (day.cat() != earlier)
@@ -117,7 +117,7 @@ const pretences: List<(Talk, List<Str>)> = [
 
 test "nobody keeps up a pretence, or plans to, after the talk that ends it" {
   set_time_limit(120s)
-  each_situation(day => {
+  each_move(day => {
     lived = day.scenes()
     var plans = Page.new()
     if not day.is_over() { forecast.tell_plans(edit plans, day) }
@@ -149,7 +149,7 @@ const grounds: List<(Str, Str)> = [
 
 test "the day is summed up only by things that were done in it" {
   set_time_limit(120s)
-  each_situation(day => {
+  each_move(day => {
     if not day.is_over() { return }
     var page = Page.new()
     evening.tell_evening(edit page, day)
@@ -224,5 +224,5 @@ test "small talk is told when it first comes up, and nothing is told twice" (pic
 
 test "nothing is told twice on the way to any supper" {
   set_time_limit(120s)
-  each_situation(day => if day.is_over() { expect_each_line_once(day) })
+  each_move(day => if day.is_over() { expect_each_line_once(day) })
 }

@@ -1,5 +1,5 @@
 import ./example_days { perfect_day, whole_day }
-import ./walk { each_situation }
+import ./walk { each_move }
 
 fn evening(day: Day) -> Text {
   var page = Page.new()
@@ -27,7 +27,7 @@ test "supper depends on the shopping bag and the recipe book" {
 
 test "the ending is happy just when all three have talked, and nothing has been given up" {
   set_time_limit(120s)
-  each_situation(day => {
+  each_move(day => {
     if not day.is_over() { return }
     prose = evening(day)
     said = day.household().said
@@ -39,7 +39,7 @@ test "the ending is happy just when all three have talked, and nothing has been 
 
 test "Martin is kicked just when he lies in front of somebody who has told him that they know" {
   set_time_limit(120s)
-  each_situation(day => {
+  each_move(day => {
     if not day.is_over() { return }
     said = day.household().said
     expect evening(day).contains("kicked under the table")

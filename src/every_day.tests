@@ -1,4 +1,4 @@
-// Checks the story in every situation that a player can bring about.
+// Checks the story after every move of the walk.
 import ./cat_words { refusal_line }
 import ./comparison
 import ./errand_words { doing_line }
@@ -15,7 +15,7 @@ import ./sunshine { hours_of_sun }
 import ./talks { Talk }
 import ./telling { doing_in, latest_hour_page }
 import ./telltales { things_shown_in_use }
-import ./walk { each_situation }
+import ./walk { each_move }
 
 fn things_in_use(scene: Scene) -> List<Thing> {
   scene.acts
@@ -25,7 +25,7 @@ fn things_in_use(scene: Scene) -> List<Thing> {
 
 test "the house always makes physical sense" {
   set_time_limit(120s)
-  each_situation(day => {
+  each_move(day => {
     for scene in day.scenes().last_items(2) {
       used = things_in_use(scene)
       expect Set.of(used).size == used.size
@@ -50,7 +50,7 @@ test "every errand, outcome and obstacle that was written can be reached" {
   set_time_limit(120s)
   var errands = Set<Errand>(), found = Set<Thing>(), held = Set<Who>()
   var outcomes = Set<(Matter, Outcome)>(), talk_counts = Set<Int>()
-  each_situation(day => {
+  each_move(day => {
     lived = day.scenes()
     for scene in lived.last_items(2) {
       for act in scene.acts {
@@ -82,7 +82,7 @@ test "every errand, outcome and obstacle that was written can be reached" {
 
 test "every hour and every evening can be told, and fits the page" {
   set_time_limit(120s)
-  each_situation(day => {
+  each_move(day => {
     var page = latest_hour_page(day)
     if day.is_over() {
       tell_evening(edit page, day)
@@ -99,7 +99,7 @@ test "every hour and every evening can be told, and fits the page" {
 // rooms.
 test "going without a nap never gets the cat more sun" {
   set_time_limit(120s)
-  each_situation(day => {
+  each_move(day => {
     if day.cat() is not :knees(_) { return }
     for number in 0..day.naps.size {
       expect hours_of_sun(day.without_nap(number).scenes()) <= hours_of_sun(day.scenes())
@@ -109,7 +109,7 @@ test "going without a nap never gets the cat more sun" {
 
 test "what's said in town agrees with how the day ends" {
   set_time_limit(120s)
-  each_situation(day => {
+  each_move(day => {
     lived = day.scenes()
     for scene in lived.last_items(2) {
       for matter in Matter.all {
@@ -132,7 +132,7 @@ test "a talk has its regret just when something has been given up" {
     (:burden, :suitcase, "has signed for it"),
   ]
 
-  each_situation(day => {
+  each_move(day => {
     for scene in day.scenes().last_items(2) {
       for (talk, matter, regret) in regrets {
         if not scene.talks.has(talk) { continue }
@@ -152,7 +152,7 @@ test "nobody answers twice, and a second try goes to just those who missed their
     (:albert, [:fairlawns], :suit_again),
   ]
 
-  each_situation(day => {
+  each_move(day => {
     if not day.is_over() { return }
     lived = day.scenes()
     for (who, first_chances, retry) in chances {
@@ -166,7 +166,7 @@ test "nobody answers twice, and a second try goes to just those who missed their
 
 test "an errand's line names whoever does it, and nobody else" {
   set_time_limit(120s)
-  each_situation(day => {
+  each_move(day => {
     for scene in day.scenes().last_items(2) {
       for doer in Who.all {
         line = doing_in(scene, doer) else continue
@@ -178,7 +178,7 @@ test "an errand's line names whoever does it, and nobody else" {
 
 // Visits all that the player can be told during the day, with the scene at the time in its margin.
 fn each_entry(visit: fn(Entry, Scene)) {
-  each_situation(day => {
+  each_move(day => {
     told = entries(latest_hour_page(day))
     latest = copy day.scenes().last_items(2)
     expect Set.of(told.map(entry => entry.clock))

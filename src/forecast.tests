@@ -1,7 +1,7 @@
 import ./example_days { begun_with }
 import ./page { clock_text }
 import ./reader { entries }
-import ./walk { each_situation }
+import ./walk { each_move }
 
 fn plans(naps: List<Spot>) -> Text {
   var page = Page.new()
@@ -41,7 +41,7 @@ test "Martin doesn't plan to fake his homecoming once he has owned up" {
 
 test "the plans are always what people go on to do if the cat keeps out of it" {
   set_time_limit(120s)
-  each_situation(day => {
+  each_move(day => {
     if day.is_over() { return }
     var page = Page.new(), later = copy day
     tell_plans(edit page, day)

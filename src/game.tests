@@ -1,7 +1,7 @@
 import ./days { NapCount }
 import ./example_days { nap_hours, picked_day }
 import ./house { Who }
-import ./walk { each_situation }
+import ./walk { each_move }
 
 // What the game says to the last of these lines.
 fn reply(lines: List<Text>) -> Text {
@@ -126,7 +126,7 @@ test "any line gets an answer" (naps: u8, line: Text) {
 
 test "each row of every menu says what typing its number does, and who will mind" {
   set_time_limit(120s)
-  each_situation(day => {
+  each_move(day => {
     if day.is_over() { return }
     var game = Game { day }
     rows = game.respond("look").lines.filter(line => line.starts_with("  "))
@@ -149,7 +149,7 @@ test "each row of every menu says what typing its number does, and who will mind
 
 test "the cat can stay wherever it is" {
   set_time_limit(120s)
-  each_situation(day => {
+  each_move(day => {
     if day.is_over() { return }
     var game = Game { day }
     _ = game.respond("stay")

@@ -1,7 +1,7 @@
 import ./comparison
 import ./example_days { whole_day }
 import ./page { Page }
-import ./walk { each_situation }
+import ./walk { each_move }
 
 test "nothing is achieved from the basket" {
   expect not each(Goal.all).is_achieved(Situation.of(whole_day([])))
@@ -10,7 +10,7 @@ test "nothing is achieved from the basket" {
 test "a goal is achieved just when what if says so" {
   set_time_limit(120s)
   basket_day = whole_day([])
-  each_situation(day => {
+  each_move(day => {
     if not day.is_over() or day == basket_day { return }
     var page = Page.new()
     comparison.tell_what_if(edit page, day, 0)
@@ -27,7 +27,12 @@ test "a goal is achieved just when what if says so" {
   })
 }
 
+// After its indent, a row of the report has three columns: a label, "As it was" and "In the
+// basket".
+const indent = 2
+const column_width = 24
+
 fn as_it_was(report: Page, label: Str) -> Text {
   row = report.lines.first_where(line => line.starts_with("  {label}")) else panic("it has a row")
-  row[26..50].trim()
+  row[indent + column_width..indent + 2 * column_width].trim()
 }

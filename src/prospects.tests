@@ -1,6 +1,6 @@
 import ./days { Day }
 import ./example_days { begun_with, picked_day }
-import ./walk { each_situation }
+import ./walk { each_move }
 
 test "everything is open at breakfast" {
   var chart = Chart.new()
@@ -58,7 +58,7 @@ test "a prospect agrees with playing the day out" (picks: [u8; 10], slept: LateI
 test "no move unsettles a goal, and none is open at supper" {
   set_time_limit(120s)
   var chart = Chart.new()
-  each_situation(day => {
+  each_move(day => {
     before = Situation.of(day.as_of(day.naps.size - 1))
     after = Situation.of(day)
     for goal in Goal.all {

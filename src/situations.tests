@@ -1,5 +1,5 @@
 import ./example_days { picked_day }
-import ./walk { each_situation }
+import ./walk { each_move }
 
 fn expect_latest_nap_foreseen(day: Day) {
   earlier = day.as_of(day.naps.size - 1)
@@ -11,7 +11,7 @@ fn expect_latest_nap_foreseen(day: Day) {
 
 test "a situation goes on just as its day does, after every move" {
   set_time_limit(120s)
-  each_situation(expect_latest_nap_foreseen)
+  each_move(expect_latest_nap_foreseen)
 }
 
 test "it makes no difference how a situation came about" (picks: [u8; 10]) {

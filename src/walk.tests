@@ -1,4 +1,4 @@
-// Walks through every situation that a player can bring about.
+// The walk, which makes every move in every state that a player can bring the story to.
 import ./days { Day, naps_in_a_day }
 import ./errands { Errand }
 import ./evening { supper_of }
@@ -8,8 +8,14 @@ import ./people { Deed }
 import ./talks { Talk }
 import ./telling { doing_in }
 
-// Days with the same key go on in the same way, so it's enough to follow one of them.
-fn situation(day: Day) -> Text {
+// Days that are in the same state at the same hour go on in the same way, so it's enough to follow
+// one of them.
+//
+// This isn't the hints' `Situation`, which has only what bears on the goals. It also tells apart
+// all five outcomes of a matter, and what's for supper, since those change the words. But it
+// ignores the order of the talks, which a Situation keeps. The walk checks Situation, so it mustn't
+// use it.
+fn story_state(day: Day) -> Text {
   lived = day.scenes()
   household = day.household()
   people = Who.all.map(who => {
@@ -23,11 +29,12 @@ fn situation(day: Day) -> Text {
   "{day.cat()} {people} {said} {outcomes} {supper_of(lived)}"
 }
 
-pub fn each_situation(visit: fn(Day)) { each_day(situation, visit) }
+// Visits the day as each move leaves it.
+pub fn each_move(visit: fn(Day)) { each_day(story_state, visit) }
 
-// Visits each situation once for every route by which this person can come to it.
+// The same, but it follows every route by which this person can come to each state.
 pub fn each_route(who: Who, visit: fn(Day)) {
-  each_day(day => "{situation(day)} {route(day, who)}", visit)
+  each_day(day => "{story_state(day)} {route(day, who)}", visit)
 }
 
 // What they did, and the words that it was told in, since a talk may have changed those.
