@@ -137,9 +137,9 @@ finished day, are checked as it runs.
 ### Where each proof stops
 
 **Things.** It's proved that nobody does an errand that needs what the cat is on, and that no errand's
-sentence shows that thing in use. Going out counts as using the boots, bag or coat that's taken along.
-A thing is taken to be put back as soon as its errand ends, except for the cardigan, which Martin keeps
-on until supper. It's proved that he never wears it while the cat is on it, even in a supposed day. The
+sentence shows that thing in use. Going out counts as using the boots, bag or coat that's taken along. A
+thing is taken to be put back as soon as its errand ends, except for the cardigan, which Martin keeps on
+until supper. It's proved that he never wears it while the cat is on it, even in a supposed day. The
 proof reads a sentence by the lists of words in src/telltales.stet, so it would miss a use that's put in
 other words. The rest of an hour's page, and that each sentence names the right person, are only tested.
 
@@ -151,12 +151,12 @@ owe one. How each ends follows from the answer, the talk, and which came first. 
 errands give an answer, which talk saves what, that nobody answers twice, and that everyone who misses a
 first chance comes to a second.
 
-**Talk.** It's proved that a conversation happens just when its two people are alone in a room, it hasn't
-been had, and any that it waits for has. The words of a conversation, of small talk and of talk about
-the weather are fetched only for two people who share a room, and small talk's never are if it came up
-earlier in the day. It's only tested when small talk comes up, that it's told the first time, and that
-no two pieces have the same words. So is the printed page, where the test knows speech by a few verbs,
-such as "says" and "asks", or by two names in one line.
+**Talk.** It's proved that a conversation happens just when its two people are alone in a room, it
+hasn't been had, and any that it waits for has. The words of a conversation, of small talk and of talk
+about the weather are fetched only for two people who share a room. Small talk that came up earlier in
+the day is never fetched again. It's only tested when small talk comes up, that it's told the first
+time, and that no two pieces have the same words. The test that the printed page agrees with all this
+knows speech only by a few verbs, such as "says" and "asks", or by two names in one line.
 
 **Supposed days.** It's proved that `what if` and `without` compare your day with the one that's
 described above, for the hour that the game picks out of your question, and that asking changes nothing.
@@ -168,14 +168,15 @@ or on knees that aren't on offer, only the naps and a few examples are checked.
 
 **The cat's power.** It's proved that the spots on offer are exactly those described above, and that
 choosing one before supper adds that nap. No other command changes the day, except for going back or
-starting over. It's only tested where the sun is at each hour, and that whoever is told of as sitting
-counts as seated.
+starting over. People sit just during an errand that's done sitting, or while the cat keeps them there.
+It's only tested where the sun is at each hour, and that whoever is told of as sitting counts as seated.
 
-**Hints.** It's proved that a goal is found to be safe, lost or open just when it is, despite the search's
-shortcuts, and that the nap that's picked out is the one that settled it. The spots for an open goal are
-exactly those on offer that wouldn't lose it, in menu order. There's always one, and nothing is open at
-supper, so following them achieves the goal. It's only tested that the goals mean what `what if` says,
-and that all are open at breakfast. So are reading the goal that you typed, and wording the hint.
+**Hints.** It's proved that a goal is found to be safe, lost or open just when it is, despite the
+search's shortcuts, and that the nap that's picked out is the one that settled it. The spots for an open
+goal are exactly those on offer that wouldn't lose it, in menu order. There's always one, and nothing is
+open at supper, so following them achieves the goal. It's only tested that the goals mean what `what if`
+says, and that all are open at breakfast. Reading the goal that you typed, and wording the hint, are
+only tested too.
 
 **Going back.** It's proved that `back` keeps exactly the naps before the one that it names, or all but
 the last, and changes nothing if there's no such nap. Until you quit, the game remembers nothing but its
